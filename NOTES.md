@@ -1,0 +1,17 @@
+# Notes
+
+## Open questions about the spec
+SPEC.md is a brief, so the instruction word, the deck and the plotter are this project's design. These readings of it could have gone another way.
+
+- **What is poor scaling?** We warn of a Y register that nearly overflows, of one that leaves most of its range unused, and of an integrator that never emits a pulse.
+- **Which curves are closed?** Those that the deck says are. The miss is the distance from where the pen went down to where it was lifted, so a wrong number of sweeps adds to it.
+- **Is the partial drawing kept after an overflow?** No. Nothing is drawn, so that it can't be taken for a finished drawing or replace one.
+- **Does the pen wait a sweep too?** No. It steps at the end of the sweep that emitted the pulses, so that it doesn't lose the last sweep's.
+
+## Rules that must always hold
+1. Nothing that's added to an integrator is lost or made up: its pulses and its remainder account for all of it, exactly.
+2. A pulse takes effect on the next sweep, never sooner or later.
+3. Shuffling a curve's instructions never changes the drawing, the warnings or which integrator is blamed for an overflow.
+4. A value that outgrows its register stops the run and names the integrator. It never wraps or sticks, and a value that fits never stops the run.
+5. The pen takes one step for each pulse of its two streams, so the drawing and the reported miss are what the machine really did.
+6. A word means just what its fields say. A deck with a mistake is refused, with its line, and nothing is drawn.
