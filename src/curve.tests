@@ -1,0 +1,73 @@
+import random
+import ./model { Outcome }
+
+fn outcome(words: [u64], x: Source, y: Source, sweeps: u32) -> Outcome {
+  panel = Panel { x, y, start: Point { x: 0, y: 0 }, sweeps }
+  loaded = Network.new(words.map(each => word.decode(each)))
+  plot = run(panel, loaded) catch e {
+    return :overflowed(e.sweep, e.overflow.instruction.number, e.overflow.y)
+  }
+
+  :drew(plot.stroke.steps.map(step => (Int(step.x), Int(step.y))))
+}
+
+fn any_source(edit rng: random.Rng, numbers: [Int]) -> u8 {
+  stream = match rng.below(5) {
+    0 => 0x00
+    1 => 0x7f
+    else => numbers[rng.below(numbers.size)]
+  }
+
+  u8(stream + 0x80 * rng.below(2))
+}
+
+// Most registers are short, so that they pulse often and some runs overflow.
+fn any_word(edit rng: random.Rng, number: Int, numbers: [Int]) -> u64 {
+  length = if rng.below(8) == 0 { 1 + rng.below(23) } else { 5 + rng.below(5) }
+  var bits = u64(number * 256 + length)
+  for _ in 0..3 { bits = bits * 256 + any_source(edit rng, numbers) }
+  bits * 0x100_0000 + u64(0x80_0000 * rng.below(2) + rng.below(1 << length))
+}
+
+test "any network, in any order, does what the plain machine does" (seed: u32) {
+  var rng = random.new(seed), shuffled = List.filled_by(126, i => i + 1)
+  rng.shuffle(edit shuffled)
+  numbers = shuffled[..1 + rng.below(if rng.below(10) == 0 { 126 } else { 6 })]
+  var words = numbers.map(number => any_word(edit rng, number, numbers))
+  x = any_source(edit rng, numbers)
+  y = any_source(edit rng, numbers)
+  sweeps = u32(rng.below(300))
+
+  expected = model.run(words, x, y, sweeps)
+  expect outcome(words, x, y, sweeps) == expected
+  rng.shuffle(edit words)
+  expect outcome(words, x, y, sweeps) == expected
+}
+
+test "a constant against the clock is a straight line, to the last sweep's pulse" {
+  expect outcome([0x01_02_7f_00_00_800002], 0x7f, 0x01, 4)
+    == :drew([(1, 0), (1, -1), (1, 0), (1, -1)])
+}
+
+test "two integrators draw a circle" {
+  // 01 holds -y and emits dx, and 02 holds x and emits dy. A turn takes 2π × 1024 sweeps.
+  words: List<u64> = [0x01_0a_7f_82_00_000000, 0x02_0a_7f_01_00_000320]
+  drawn = outcome(words, 0x01, 0x02, 6434)
+  expect drawn == model.run(words, 0x01, 0x02, 6434)
+
+  :drew(steps) = drawn else panic("the circle overflowed")
+  var x = 800, y = 0
+  for (right, up) in steps {
+    (x, y) = (x + right, y + up)
+    expect 799 <= (x * x + y * y).isqrt() <= 803
+  }
+
+  // The delay of one sweep makes the radius grow by π × 800 / 1024 steps in a turn.
+  expect (x, y) == (802, 0)
+}
+
+test "a run stops in the sweep where a value outgrows its register, and not before" {
+  expect outcome([0x03_04_00_7f_00_000000], 0x00, 0x00, 15) == :drew([])
+  expect outcome([0x03_04_00_7f_00_000000], 0x00, 0x00, 16) == :overflowed(16, 3, 16)
+  expect outcome([0x7e_17_7f_ff_ff_fffffc], 0x00, 0x7e, 9) == :overflowed(2, 126, -8_388_608)
+}
