@@ -1,6 +1,4 @@
 // A curve is one run of the machine: a network, and the two of its streams that drive the pen.
-must only panic explicitly
-
 import ./network { Network, Overflow }
 import ./plotter { Point, Step, Stroke }
 import ./word { Source }

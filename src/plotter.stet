@@ -1,6 +1,4 @@
 // The drafting plotter, whose two motors each move the pen by one step for each pulse.
-must only panic explicitly
-
 import ./integrator { Pulse }
 
 // A place on the paper, counted in steps. x grows to the right, and y upward.
@@ -8,10 +6,37 @@ pub data Point { x: Int, y: Int }
 
 pub data Step { x: Pulse, y: Pulse }
 
+// The smallest rectangle around some ink. Both corners are inside it.
+pub data Bounds { low: Point, high: Point }
+
 // What the pen drew between going down and being lifted. A sweep in which it stood still leaves no
 // step.
 pub data Stroke { start: Point, steps: List<Step> = [] }
 
 pub inline fn Stroke.add(edit self, step: Step) {
   if step.x != 0 or step.y != 0 { @steps.push(step) }
+}
+
+// Calls `visit` with each place that the pen was at, from first to last.
+pub inline fn Stroke.each_point(self, visit: fn(Point)) {
+  var pen = @start
+  visit(pen)
+  for step in @steps {
+    pen = Point { x: pen.x + step.x, y: pen.y + step.y }
+    visit(pen)
+  }
+}
+
+pub fn bounds(strokes: [Stroke]) -> Bounds {
+  require not strokes.is_empty()
+
+  var low = strokes[0].start, high = strokes[0].start
+  for stroke in strokes {
+    stroke.each_point(pen => {
+      low = Point { x: min(low.x, pen.x), y: min(low.y, pen.y) }
+      high = Point { x: max(high.x, pen.x), y: max(high.y, pen.y) }
+    })
+  }
+
+  Bounds { low, high }
 }

@@ -1,0 +1,44 @@
+// These tests run the real main on a simulated machine.
+import server/scenarios { CommandResult, read_file, run_command }
+
+const slope = "curve slope x=7F y=01 at=5,5 sweeps=4\n01 02 7F 00 00 000002\n"
+const runaway = "curve runaway x=7F y=1C sweeps=99\n1C 04 7F 7F 00 00000D\n"
+
+fn with_decks(scene: fn()) {
+  files = [("slope", slope.bytes), ("both", "{slope}{runaway}".bytes), ("old.svg", "old".bytes)]
+  scenarios.run(main, autostart: false, files: files, scene)
+}
+
+test "a drawing goes to standard output or to a file" with scenarios {
+  with_decks(() => {
+    printed = run_command("draw slope")
+    expect printed.exit_code == 0 and printed.stderr == ""
+    expect printed.stdout.contains("<path d=\"M5,-5 l0,0\n1,-1 1,0 1,-1 1,0\"/>")
+    expect run_command("draw -", input: slope) == printed
+    expect run_command("draw slope -o old.svg") == CommandResult {}
+    expect read_file("old.svg") == printed.stdout
+  })
+}
+
+test "an overflow stops the run, names the integrator and draws nothing" with scenarios {
+  with_decks(() => {
+    stderr = "both:3: runaway: integrator 1C overflowed on sweep 3: "
+      + "Y reached 16, but its 4-bit register holds up to ±15\n"
+    expect run_command("draw both") == CommandResult { exit_code: 1, stderr }
+    expect run_command("draw both -o old.svg") == CommandResult { exit_code: 1, stderr }
+    expect read_file("old.svg") == "old"
+  })
+}
+
+test "bad input exits with 2, and lost output with 3" with scenarios {
+  with_decks(() => {
+    expect run_command("draw -", input: "{slope}02 02 03 00 00 000000")
+      == CommandResult { exit_code: 2, stderr: "-:3: this curve has no integrator 03\n" }
+    expect run_command("draw nowhere")
+      == CommandResult { exit_code: 2, stderr: "dda: \"nowhere\": no such file or folder\n" }
+    expect run_command("draw slope -o ./slope")
+      == CommandResult { exit_code: 2, stderr: "dda: the drawing would replace the deck\n" }
+    expect run_command("draw").exit_code == 2
+    expect run_command("draw slope -o no/folder.svg").exit_code == 3
+  })
+}
