@@ -45,6 +45,7 @@ fn run_deck(file: cli.FileOrDash) -> List<Stroke> {
       stop(:overflow, "{place}: {report.overflow(stopped)}")
     }
 
+    if each.is_closed { io.print_error("{place}: {report.closure(plot.stroke)}") }
     strokes.push(take plot.stroke)
   }
 

@@ -42,3 +42,22 @@ test "bad input exits with 2, and lost output with 3" with scenarios {
     expect run_command("draw slope -o no/folder.svg").exit_code == 3
   })
 }
+
+test "only a closed curve's miss is measured, from its own start" with scenarios {
+  with_decks(() => {
+    input = """
+      curve open x=7F y=7F sweeps=9
+      curve ajar x=FF y=01 at=70,-9 sweeps=4 closed
+      01 02 7F 00 00 000003
+      # Y falls from 5 to -5, so the pen goes out and comes back.
+      curve shut x=01 y=00 at=3,3 sweeps=11 closed
+      01 03 7F FF 00 000006
+      """
+    result = run_command("draw -", input: input)
+    expect result.exit_code == 0
+    expect result.stderr.lines() == [
+      "-:2: ajar: misses closing by 5.00 steps (x -4, y +3), after 4 pen steps",
+      "-:5: shut: closes exactly, after 4 pen steps",
+    ]
+  })
+}

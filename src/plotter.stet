@@ -40,3 +40,8 @@ pub fn bounds(strokes: [Stroke]) -> Bounds {
 
   Bounds { low, high }
 }
+
+// How far the pen's last place is from its first, which is (0, 0) if the stroke closes.
+pub fn Stroke.gap(self) -> Point {
+  Point { x: @steps.sum(step => Int(step.x)), y: @steps.sum(step => Int(step.y)) }
+}

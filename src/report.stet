@@ -1,11 +1,25 @@
 // Words what the operator is told about a run.
 import ./curve { Stopped }
+import ./plotter { Stroke }
 import ./word { Instruction, label }
 
 pub fn overflow(stopped: Stopped) -> Text {
   instruction = stopped.overflow.instruction
   "integrator {label(instruction.number)} overflowed on sweep {stopped.sweep}: "
     + "Y reached {stopped.overflow.y}, but {room(instruction)}"
+}
+
+pub fn closure(stroke: Stroke) -> Text {
+  gap = stroke.gap()
+  length = stroke.steps.size.with_noun("pen step", "pen steps")
+  if gap.x == 0 and gap.y == 0 { return "closes exactly, after {length}" }
+
+  distance = F64(gap.x).hypot(F64(gap.y))
+  "misses closing by {distance.to_fixed(2)} steps (x {signed(gap.x)}, y {signed(gap.y)}), after {length}"
+}
+
+fn signed(n: Int) -> Text {
+  if n > 0 { "+{n}" } else { "{n}" }
 }
 
 fn room(instruction: Instruction) -> Text {
