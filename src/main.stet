@@ -4,6 +4,7 @@ import ./curve
 import ./deck { Curve }
 import ./plotter { Stroke }
 import ./report
+import ./scaling
 import ./svg
 
 // Emulates a digital differential analyzer and its drafting plotter.
@@ -43,6 +44,12 @@ fn run_deck(file: cli.FileOrDash) -> List<Stroke> {
     place = "{file.text()}:{each.line}: {each.name}"
     plot = curve.run(each.panel, each.network) catch stopped {
       stop(:overflow, "{place}: {report.overflow(stopped)}")
+    }
+
+    for integrator in plot.network.integrators {
+      if scaling.judge(integrator) is some(kind) {
+        io.print_error("{place}: {report.warning(integrator, kind)}")
+      }
     }
 
     if each.is_closed { io.print_error("{place}: {report.closure(plot.stroke)}") }

@@ -61,3 +61,21 @@ test "only a closed curve's miss is measured, from its own start" with scenarios
     ]
   })
 }
+
+test "poor scaling is warned of, and the words' order changes nothing" with scenarios {
+  with_decks(() => {
+    card = "curve c x=0A y=03 sweeps=60"
+    words = ["0A 09 7F 7F 00 000000", "02 17 7F 00 00 000001", "03 06 7F 7F 00 000003"]
+    result = run_command("draw -", input: "{card}\n{words.join("\n")}")
+    expect run_command("draw -", input: "{card}\n{words.reversed().join("\n")}") == result
+    expect result.exit_code == 0 and result.stdout.ends_with("</svg>\n")
+    expect result.stderr.lines() == [
+      "-:1: c: warning: integrator 02 never emitted a pulse: "
+        + "Y peaked at 1, and its 23-bit register holds up to ±8388607",
+      "-:1: c: warning: integrator 03 nearly overflowed: "
+        + "Y peaked at 63, and its 6-bit register holds up to ±63",
+      "-:1: c: warning: integrator 0A never used its top 3 bits: "
+        + "Y peaked at 60, and its 9-bit register holds up to ±511",
+    ]
+  })
+}

@@ -1,12 +1,25 @@
 // Words what the operator is told about a run.
 import ./curve { Stopped }
+import ./integrator { Integrator }
 import ./plotter { Stroke }
+import ./scaling { Warning }
 import ./word { Instruction, label }
 
 pub fn overflow(stopped: Stopped) -> Text {
   instruction = stopped.overflow.instruction
   "integrator {label(instruction.number)} overflowed on sweep {stopped.sweep}: "
     + "Y reached {stopped.overflow.y}, but {room(instruction)}"
+}
+
+pub fn warning(integrator: Integrator, kind: Warning) -> Text {
+  usage = "Y peaked at {integrator.peak}, and {room(integrator.instruction)}"
+  problem = match kind {
+    :silent => "never emitted a pulse"
+    :cramped => "nearly overflowed"
+    :oversized(spare_bits) => "never used its top {spare_bits} bits"
+  }
+
+  "warning: integrator {label(integrator.instruction.number)} {problem}: {usage}"
 }
 
 pub fn closure(stroke: Stroke) -> Text {

@@ -1,0 +1,27 @@
+// Judges how well an integrator's register suited the values that it held in a run.
+import ./integrator { Integrator }
+import ./word { no_source, reversed }
+
+// A Y that comes closer to overflowing than this fraction of its register is cramped.
+const headroom_divisor = 32
+
+// A Y that never reaches this many of its register's top bits is oversized.
+const wasteful_spare_bits = 3
+
+pub type Warning =
+  | silent  // It never pulsed, so all that it integrated is still in its remainder.
+  | cramped  // A slightly longer run or larger value would overflow.
+  | oversized(spare_bits: Int)  // Each spare bit halves its pulses.
+
+pub fn judge(integrator: Integrator) -> Warning? {
+  if not integrator.has_pulsed { return :silent }
+
+  // A Y with no dy is a constant ratio, which was chosen exactly and can't overflow.
+  if integrator.instruction.dy.all(source => (source & ~reversed) == no_source) { return none }
+
+  headroom = integrator.capacity - integrator.peak
+  if headroom * headroom_divisor <= integrator.capacity { return :cramped }
+
+  spare_bits = Int(integrator.instruction.length) - u64(integrator.peak).bit_width()
+  if spare_bits >= wasteful_spare_bits { :oversized(spare_bits) } else { none }
+}
