@@ -2,6 +2,7 @@ import cli
 import io
 import ./curve
 import ./deck { Curve }
+import ./listing
 import ./plotter { Stroke }
 import ./report
 import ./scaling
@@ -10,6 +11,7 @@ import ./svg
 // Emulates a digital differential analyzer and its drafting plotter.
 type Command =
   | draw(deck: cli.FileOrDash, Draw)  // run a deck, and write its drawing as SVG
+  | list(deck: cli.FileOrDash)        // decode a deck's words, without running them
 
 data Draw {
   out: cli.File?,  // where to write, in place of standard output
@@ -68,11 +70,17 @@ fn draw(file: cli.FileOrDash, out: Path?) {
   io.save_or_print(out, add => svg.write(strokes, add))
 }
 
+fn list(file: cli.FileOrDash) {
+  curves = load(file)
+  io.with_stdout(add => for each in curves { add(listing.describe(each)) })
+}
+
 fn main() -> u8 {
   command = cli.read<Command>("dda") catch e { return cli.report(e) }
   {
     match command {
       :draw(file, options) => draw(file, options.out?.path())
+      :list(file) => list(file)
     }
   } catch e {
     return match e {

@@ -79,3 +79,23 @@ test "poor scaling is warned of, and the words' order changes nothing" with scen
     ]
   })
 }
+
+test "list decodes the words, even of a deck that would overflow" with scenarios {
+  with_decks(() => {
+    input = """
+      curve c x=8A y=80 at=-1,2 sweeps=9 closed
+      0A 17 FF 7F 81 FFFFFF
+      01 01 00 80 00 000001
+      curve dot x=00 y=7F sweeps=1
+      """
+    stdout = """
+      c: 9 sweeps from (-1, 2), pen x -0A, y none, closed
+        01  Y 1/2               dx none    dy none
+        0A  Y -8388607/8388608  dx -clock  dy +clock -01
+      dot: 1 sweep from (0, 0), pen x none, y +clock
+
+      """
+    expect run_command("list -", input: input) == CommandResult { stdout }
+    expect run_command("list both").exit_code == 0
+  })
+}
