@@ -4,6 +4,7 @@ import ./curve
 import ./deck { Curve }
 import ./listing
 import ./plotter { Stroke }
+import ./preview
 import ./report
 import ./scaling
 import ./svg
@@ -11,6 +12,7 @@ import ./svg
 // Emulates a digital differential analyzer and its drafting plotter.
 type Command =
   | draw(deck: cli.FileOrDash, Draw)  // run a deck, and write its drawing as SVG
+  | show(deck: cli.FileOrDash)        // run a deck, and sketch its drawing in the terminal
   | list(deck: cli.FileOrDash)        // decode a deck's words, without running them
 
 data Draw {
@@ -70,6 +72,11 @@ fn draw(file: cli.FileOrDash, out: Path?) {
   io.save_or_print(out, add => svg.write(strokes, add))
 }
 
+fn show(file: cli.FileOrDash) {
+  sketch = preview.render(run_deck(file))
+  io.with_stdout(add => add(sketch))
+}
+
 fn list(file: cli.FileOrDash) {
   curves = load(file)
   io.with_stdout(add => for each in curves { add(listing.describe(each)) })
@@ -80,6 +87,7 @@ fn main() -> u8 {
   {
     match command {
       :draw(file, options) => draw(file, options.out?.path())
+      :show(file) => show(file)
       :list(file) => list(file)
     }
   } catch e {

@@ -99,3 +99,10 @@ test "list decodes the words, even of a deck that would overflow" with scenarios
     expect run_command("list both").exit_code == 0
   })
 }
+
+test "show sketches the drawing, unless the run overflows" with scenarios {
+  with_decks(() => {
+    expect run_command("show slope") == CommandResult { stdout: "⠔⠊⠁\n" }
+    expect run_command("show both") == run_command("draw both")
+  })
+}
