@@ -1,5 +1,9 @@
+import math { tau }
 import random
+import ./deck
 import ./model { Outcome }
+
+const spiral_deck: Str = embed "../examples/spiral.dda"
 
 fn outcome(words: [u64], x: Source, y: Source, sweeps: u32) -> Outcome {
   panel = Panel { x, y, start: Point { x: 0, y: 0 }, sweeps }
@@ -70,4 +74,16 @@ test "a run stops in the sweep where a value outgrows its register, and not befo
   expect outcome([0x03_04_00_7f_00_000000], 0x00, 0x00, 15) == :drew([])
   expect outcome([0x03_04_00_7f_00_000000], 0x00, 0x00, 16) == :overflowed(16, 3, 16)
   expect outcome([0x7e_17_7f_ff_ff_fffffc], 0x00, 0x7e, 9) == :overflowed(2, 126, -8_388_608)
+}
+
+test "the example spiral stays near the true curve, for all of its eight turns" {
+  [spiral] = deck.parse(spiral_deck) else panic("expected one curve")
+  var angle = 0.0
+  run(spiral.panel, spiral.network).stroke.each_point(pen => {
+    bearing = F64(pen.y).atan2(F64(pen.x))
+    angle = bearing + tau * ((angle - bearing) / tau).round()
+    expect (F64(pen.x).hypot(F64(pen.y)) - 900.0 * (-angle / 16.0).exp()).abs() < 4.0
+  })
+
+  expect (angle / tau - 8.0).abs() < 0.02
 }
