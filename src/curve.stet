@@ -13,11 +13,34 @@ pub data Plot { stroke: Stroke, network: Network }
 pub data Stopped { sweep: Int, overflow: Overflow }
 
 pub fn run(panel: Panel, take network: Network) -> Plot fails Stopped {
+  claim if succeeds { result.stroke.start == panel.start }
+  claim if succeeds {
+    follows(result.stroke.steps.sum(step => Int(step.x)), panel.x, old network, result.network)
+      and follows(
+        result.stroke.steps.sum(step => Int(step.y)),
+        panel.y,
+        old network,
+        result.network,
+      )
+  }
+
   var stroke = Stroke { start: panel.start }
   for done in 0..Int(panel.sweeps) {
+    invariant follows(stroke.steps.sum(step => Int(step.x)), panel.x, old network, network)
+    invariant follows(stroke.steps.sum(step => Int(step.y)), panel.y, old network, network)
+
     network.sweep() catch overflow { fail Stopped { sweep: done + 1, overflow } }
     stroke.add(Step { x: network.pulse(panel.x), y: network.pulse(panel.y) })
   }
 
   Plot { stroke, network }
+}
+
+// If an integrator drives a motor, the pen's travel is exactly that integrator's net pulses.
+spec fn follows(travel: Int, source: Source, before: Network, after: Network) -> Bool {
+  after.integrators.size == before.integrators.size and every i in 0..after.integrators.size {
+    number = after.integrators[i].instruction.number
+    pulses = after.integrators[i].ledger.pulses - before.integrators[i].ledger.pulses
+    (source != number or travel == pulses) and (source != number + 128 or travel == -pulses)
+  }
 }

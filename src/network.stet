@@ -42,19 +42,50 @@ spec fn is_consistent(lines: Lines) -> Bool {
 // The integrators are kept in order of number, so that the instructions' order doesn't even decide
 // which of two overflows is reported.
 pub fn Network.new(instructions: [Instruction]) -> Network fails Miswired {
+  claim succeeds == is_well_wired(instructions)
+  claim if succeeds {
+    result.integrators.size == instructions.size and every each in result.integrators {
+      instructions.has(each.instruction) and each.y == each.instruction.y
+    }
+  }
+
   check_wiring(instructions)
 
   var quiet: Lines = [0; 256]
   quiet[clock] = 1
   quiet[clock + reversed] = -1
   Network {
-    integrators: instructions.sorted_by(each => each.number).map(each => Integrator.new(each)),
+    integrators: by_number(instructions).map(each => Integrator.new(each)),
     heard: Box.of(quiet),
     emitted: Box.of(quiet),
   }
 }
 
+fn by_number(instructions: [Instruction]) -> List<Instruction> {
+  instructions.sorted_by(each => each.number)
+}
+
+// No two instructions have the same number, and each source that names an integrator has one.
+spec fn is_well_wired(instructions: [Instruction]) -> Bool {
+  instructions.all_distinct(each => each.number)
+    and every each in instructions { is_connected(instructions, each) }
+}
+
+spec fn is_connected(instructions: [Instruction], listener: Instruction) -> Bool {
+  exists(instructions, listener.dx)
+    and exists(instructions, listener.dy[0])
+    and exists(instructions, listener.dy[1])
+}
+
+spec fn exists(instructions: [Instruction], source: Source) -> Bool {
+  source % 128 == 0
+    or source % 128 == 127
+    or any each in instructions { each.number == source % 128 }
+}
+
 fn check_wiring(instructions: [Instruction]) fails Miswired {
+  claim succeeds == is_well_wired(instructions)
+
   for at, instruction in instructions {
     if instructions[..at].any(earlier => earlier.number == instruction.number) {
       fail Miswired { at, fault: :repeated(instruction.number) }
@@ -62,6 +93,8 @@ fn check_wiring(instructions: [Instruction]) fails Miswired {
   }
 
   for at, instruction in instructions {
+    invariant every each in instructions[..at] { is_connected(instructions, each) }
+
     for source in [instruction.dx, instruction.dy[0], instruction.dy[1]] {
       if missing_emitter(instructions, source) is some(number) {
         fail Miswired { at, fault: :missing(number) }
@@ -72,6 +105,8 @@ fn check_wiring(instructions: [Instruction]) fails Miswired {
 
 // Returns the integrator that a source names, if none of the instructions describes it.
 pub fn missing_emitter(instructions: [Instruction], source: Source) -> Number? {
+  claim (result is none) == exists(instructions, source)
+
   number = try word.emitter(source)
   if instructions.any(each => each.number == number) { none } else { number }
 }
@@ -82,7 +117,27 @@ pub fn Network.pulse(self, source: Source) -> Pulse { @heard[source] }
 // Steps every integrator with the pulses of the sweep before. After an overflow, the sweep is left
 // half done, and the run has to stop.
 pub inline fn Network.sweep(edit self) fails Overflow {
-  for edit integrator in @integrators {
+  claim @integrators.size == old @integrators.size
+  claim succeeds == every each in old @integrators { not outgrows(each, old @heard) }
+  claim if fails Overflow { instruction, y } {
+    any each in old @integrators {
+      each.instruction == instruction
+        and outgrows(each, old @heard)
+        and y == next_y(each, old @heard)
+    }
+  }
+
+  claim if succeeds {
+    every i in 0..@integrators.size {
+      is_stepped(old @integrators[i], @integrators[i], old @heard, @heard)
+    }
+  }
+
+  for at, edit integrator in @integrators {
+    invariant every i in 0..at {
+      is_stepped(old @integrators[i], @integrators[i], @heard, @emitted)
+    }
+
     wiring = integrator.instruction
     dy = Int(@heard[wiring.dy[0]]) + Int(@heard[wiring.dy[1]])
     pulse = integrator.step(@heard[wiring.dx], dy) catch e {
@@ -94,4 +149,43 @@ pub inline fn Network.sweep(edit self) fails Overflow {
   }
 
   swap(edit @heard, edit @emitted)
+}
+
+spec fn next_y(integrator: Integrator, heard: Lines) -> Int {
+  integrator.y + heard[integrator.instruction.dy[0]] + heard[integrator.instruction.dy[1]]
+}
+
+spec fn outgrows(integrator: Integrator, heard: Lines) -> Bool {
+  next_y(integrator, heard).abs() >= 1 << integrator.instruction.length
+}
+
+// An integrator's step depends on nothing but its own registers and the pulses of the sweep before,
+// and what its line then carries is just what its ledger gained.
+spec fn is_stepped(before: Integrator, after: Integrator, heard: Lines, emitted: Lines) -> Bool {
+  after.instruction == before.instruction
+    and after.y == next_y(before, heard)
+    and after.ledger.added == before.ledger.added + after.y * heard[before.instruction.dx]
+    and after.ledger.pulses == before.ledger.pulses + emitted[before.instruction.number]
+}
+
+// A run starts from the network alone, so the instructions' order can't change anything in it.
+pub proof fn order_is_ignored(first: [Instruction], second: [Instruction]) {
+  require is_permutation(first, second), is_well_wired(first)
+
+  claim identical(Network.new(first), Network.new(second))
+
+  a = by_number(first)
+  b = by_number(second)
+  permutation_distinct(first, second, each => each.number)
+  prove every each in first { second.has(each) }
+  prove every each in second { first.has(each) }
+  prove every source: Source {
+    if exists(first, source) { exists(second, source) }
+  }
+
+  prove is_well_wired(second)
+  permutation_distinct(a, first, each => each.number)
+  permutation_distinct(b, second, each => each.number)
+  prove is_permutation(a, b)
+  permutation_sorted(a, b, (x, y) => x.number < y.number)
 }
