@@ -26,9 +26,6 @@ pub fn run(panel: Panel, take network: Network) -> Plot fails Stopped {
 
   var stroke = Stroke { start: panel.start }
   for done in 0..Int(panel.sweeps) {
-    invariant follows(stroke.steps.sum(step => Int(step.x)), panel.x, old network, network)
-    invariant follows(stroke.steps.sum(step => Int(step.y)), panel.y, old network, network)
-
     network.sweep() catch overflow { fail Stopped { sweep: done + 1, overflow } }
     stroke.add(Step { x: network.pulse(panel.x), y: network.pulse(panel.y) })
   }

@@ -43,6 +43,7 @@ spec fn is_consistent(lines: Lines) -> Bool {
 // which of two overflows is reported.
 pub fn Network.new(instructions: [Instruction]) -> Network fails Miswired {
   claim succeeds == is_well_wired(instructions)
+  claim if fails Miswired { at, .. } { at < instructions.size }
   claim if succeeds {
     result.integrators.size == instructions.size and every each in result.integrators {
       instructions.has(each.instruction) and each.y == each.instruction.y
@@ -85,6 +86,7 @@ spec fn exists(instructions: [Instruction], source: Source) -> Bool {
 
 fn check_wiring(instructions: [Instruction]) fails Miswired {
   claim succeeds == is_well_wired(instructions)
+  claim if fails Miswired { at, .. } { at < instructions.size }
 
   for at, instruction in instructions {
     if instructions[..at].any(earlier => earlier.number == instruction.number) {
