@@ -15,3 +15,13 @@ SPEC.md is a brief, so the instruction word, the deck and the plotter are this p
 4. A value that outgrows its register stops the run and names the integrator. It never wraps or sticks, and a value that fits never stops the run.
 5. The pen takes one step for each pulse of its two streams, so the drawing and the reported miss are what the machine really did.
 6. A word means just what its fields say. A deck with a mistake is refused, with its line, and nothing is drawn.
+
+## Other rules
+- If several integrators overflow in one sweep, the one with the lowest number is named. Later curves aren't run.
+- The whole deck is checked before any curve runs, and one mistake is reported. It's a mistake to use a number twice in a curve, or to name an integrator that the curve doesn't have.
+- A curve's name is ASCII letters, digits, `-` and `_`, and needn't be unique, since messages give its line too.
+- The panel's registers have 32 bits: `sweeps` is from 0 to 4,294,967,295, and each part of `at` is a signed 32-bit number. The paper has no edge.
+- A negative zero for Y is zero, and the source 80 is none.
+- An integrator gets at most one warning, and "never emitted a pulse" comes first.
+- A sweep in which both motors move counts as one pen step. A pen that never moves leaves a dot.
+- `-o` refuses to replace the deck that's named on the command line.
