@@ -27,14 +27,24 @@ pub type Integrator {
 }
   claim @capacity == capacity(@instruction.length)
   claim -@peak <= @y <= @peak < @capacity and 0 <= @r < @capacity
+  claim if @has_pulsed { @peak > 0 }
 
   // The pulses and the remainder account exactly for everything that was ever added.
   claim @ledger.added == @ledger.pulses * @capacity + (@r - @capacity / 2)
 
+// Nothing has happened to it yet.
+pub spec fn Integrator.is_fresh(self) -> Bool {
+  @y == @instruction.y
+    and 2 * @r == 1 << @instruction.length
+    and @peak == @y.abs()
+    and not @has_pulsed
+    and @ledger.added == 0
+    and @ledger.pulses == 0
+}
+
 // R starts half full, so that the count of pulses is the sum rounded to the nearest, and not down.
 pub fn Integrator.new(instruction: Instruction) -> Integrator {
-  claim result.instruction == instruction and result.y == instruction.y
-  claim result.ledger.pulses == 0 and result.ledger.added == 0
+  claim result.instruction == instruction and result.is_fresh()
 
   full = capacity(instruction.length)
   Integrator {
@@ -55,6 +65,11 @@ pub inline fn Integrator.step(edit self, dx: Pulse, dy: Adjustment) -> Pulse fai
     @y == old @y + dy
       and @ledger.added == old @ledger.added + @y * dx
       and @ledger.pulses == old @ledger.pulses + result
+  }
+
+  // The warnings rest on these two.
+  claim if succeeds {
+    @peak == max(old @peak, @y.abs()) and @has_pulsed == (old @has_pulsed or result != 0)
   }
 
   y = @y + dy

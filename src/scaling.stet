@@ -14,6 +14,20 @@ pub type Warning =
   | oversized(spare_bits: Int)  // Each spare bit halves its pulses.
 
 pub fn judge(integrator: Integrator) -> Warning? {
+  // These are README.md's thresholds, and they don't use the constants above.
+  spec full = 1 << integrator.instruction.length
+  spec varies = any source in integrator.instruction.dy { source % 128 != 0 }
+  spec is_judged = integrator.has_pulsed and varies
+  claim (result is some(:silent)) == not integrator.has_pulsed
+  claim (result is some(:cramped)) == (is_judged and 32 * integrator.peak >= 31 * full)
+  claim (result is some(:oversized(_))) == (is_judged and 8 * integrator.peak < full)
+
+  // Y would still have fitted without the bits that are called spare, but not with one fewer.
+  claim if result is some(:oversized(spare_bits)) {
+    needed = integrator.instruction.length - spare_bits
+    needed >= 0 and (1 << needed) / 2 <= integrator.peak < 1 << needed
+  }
+
   if not integrator.has_pulsed { return :silent }
 
   // A Y with no dy is a constant ratio, which was chosen exactly and can't overflow.
