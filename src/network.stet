@@ -39,15 +39,22 @@ spec fn is_consistent(lines: Lines) -> Bool {
     and every source in 0..128 { lines[source + 128] == -lines[source] }
 }
 
+// The instructions that it was loaded with.
+pub spec fn Network.program(self) -> [Instruction] { @integrators.map(each => each.instruction) }
+
+// No integrator has been stepped, and no pulse is waiting but the clock's.
+pub spec fn Network.is_fresh(self) -> Bool {
+  (every each in @integrators { each.is_fresh() })
+    and every number in 1..127 { @heard[number] == 0 }
+}
+
 // The integrators are kept in order of number, so that the instructions' order doesn't even decide
 // which of two overflows is reported.
 pub fn Network.new(instructions: [Instruction]) -> Network fails Miswired {
   claim succeeds == is_well_wired(instructions)
-  claim if fails Miswired { at, .. } { at < instructions.size }
+  claim if fails Miswired { at, fault } { is_at_fault(instructions, at, fault) }
   claim if succeeds {
-    result.integrators.size == instructions.size and every each in result.integrators {
-      instructions.has(each.instruction) and each.y == each.instruction.y
-    }
+    is_permutation(result.program(), instructions) and result.is_fresh()
   }
 
   check_wiring(instructions)
@@ -84,9 +91,22 @@ spec fn exists(instructions: [Instruction], source: Source) -> Bool {
     or any each in instructions { each.number == source % 128 }
 }
 
+// The instruction at `at` repeats an earlier one's number, or listens to a number that none has.
+spec fn is_at_fault(instructions: [Instruction], at: Size, fault: WiringFault) -> Bool {
+  blamed = instructions.get(at) else return false
+  match fault {
+    :repeated(number) => blamed.number == number
+      and any each in instructions[..at] { each.number == number }
+    :missing(number) => not exists(instructions, number)
+      and (blamed.dx % 128 == number
+        or blamed.dy[0] % 128 == number
+        or blamed.dy[1] % 128 == number)
+  }
+}
+
 fn check_wiring(instructions: [Instruction]) fails Miswired {
   claim succeeds == is_well_wired(instructions)
-  claim if fails Miswired { at, .. } { at < instructions.size }
+  claim if fails Miswired { at, fault } { is_at_fault(instructions, at, fault) }
 
   for at, instruction in instructions {
     if instructions[..at].any(earlier => earlier.number == instruction.number) {
@@ -108,6 +128,7 @@ fn check_wiring(instructions: [Instruction]) fails Miswired {
 // Returns the integrator that a source names, if none of the instructions describes it.
 pub fn missing_emitter(instructions: [Instruction], source: Source) -> Number? {
   claim (result is none) == exists(instructions, source)
+  claim if result is some(missing) { missing == source % 128 }
 
   number = try word.emitter(source)
   if instructions.any(each => each.number == number) { none } else { number }
@@ -126,6 +147,13 @@ pub inline fn Network.sweep(edit self) fails Overflow {
       each.instruction == instruction
         and outgrows(each, old @heard)
         and y == next_y(each, old @heard)
+    }
+  }
+
+  // Of several that overflow together, the one with the lowest number is named.
+  claim if fails Overflow { instruction, .. } {
+    every each in old @integrators {
+      if outgrows(each, old @heard) { instruction.number <= each.instruction.number }
     }
   }
 
