@@ -1,6 +1,9 @@
 // Integrators that are wired together, and the sweep that steps each of them once.
 must not panic
 
+part proofs/network
+
+import ./equations
 import ./integrator { Integrator, Pulse }
 import ./word { Instruction, Number, Source, clock, no_source, reversed }
 
@@ -25,6 +28,12 @@ pub type Network {
   claim is_ascending(@integrators)
   claim is_consistent(@heard) and is_consistent(@emitted)
 
+  // A line that no integrator drives never carries a pulse.
+  claim every number in 1..127 {
+    (any each in @integrators { each.instruction.number == number })
+      or (@heard[number] == 0 and @emitted[number] == 0)
+  }
+
 spec fn is_ascending(integrators: [Integrator]) -> Bool {
   every j in 0..integrators.size {
     every i in 0..j {
@@ -46,6 +55,21 @@ pub spec fn Network.program(self) -> [Instruction] { @integrators.map(each => ea
 pub spec fn Network.is_fresh(self) -> Bool {
   (every each in @integrators { each.is_fresh() })
     and every number in 1..127 { @heard[number] == 0 }
+}
+
+// Every register and every line has what the equations give for this sweep.
+pub spec fn Network.is_after(self, sweep: Int) -> Bool {
+  (every each in @integrators { has_registers_of(each, @program(), sweep) })
+    and every source: Source { @heard[source] == equations.pulse(@program(), source, sweep) }
+}
+
+spec fn has_registers_of(integrator: Integrator, program: [Instruction], sweep: Int) -> Bool {
+  unit = integrator.instruction
+  integrator.y == equations.y(program, unit, sweep)
+    and integrator.ledger.added == equations.added(program, unit, sweep)
+    and integrator.ledger.pulses == equations.net_pulses(program, unit, sweep)
+    and integrator.peak == equations.peak(program, unit, sweep)
+    and integrator.has_pulsed == equations.has_pulsed(program, unit, sweep)
 }
 
 // The integrators are kept in order of number, so that the instructions' order doesn't even decide
@@ -157,11 +181,7 @@ pub inline fn Network.sweep(edit self) fails Overflow {
     }
   }
 
-  claim if succeeds {
-    every i in 0..@integrators.size {
-      is_stepped(old @integrators[i], @integrators[i], old @heard, @heard)
-    }
-  }
+  claim if succeeds { @is_swept_from(old self) }
 
   for at, edit integrator in @integrators {
     invariant every i in 0..at {
@@ -181,6 +201,12 @@ pub inline fn Network.sweep(edit self) fails Overflow {
   swap(edit @heard, edit @emitted)
 }
 
+pub spec fn Network.is_swept_from(self, before: Network) -> Bool {
+  @integrators.size == before.integrators.size and every i in 0..@integrators.size {
+    is_stepped(before.integrators[i], @integrators[i], before.heard, @heard)
+  }
+}
+
 spec fn next_y(integrator: Integrator, heard: Lines) -> Int {
   integrator.y + heard[integrator.instruction.dy[0]] + heard[integrator.instruction.dy[1]]
 }
@@ -196,6 +222,8 @@ spec fn is_stepped(before: Integrator, after: Integrator, heard: Lines, emitted:
     and after.y == next_y(before, heard)
     and after.ledger.added == before.ledger.added + after.y * heard[before.instruction.dx]
     and after.ledger.pulses == before.ledger.pulses + emitted[before.instruction.number]
+    and after.peak == max(before.peak, after.y.abs())
+    and after.has_pulsed == (before.has_pulsed or emitted[before.instruction.number] != 0)
 }
 
 // A run starts from the network alone, so the instructions' order can't change anything in it.

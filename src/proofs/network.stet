@@ -1,0 +1,67 @@
+// The induction which shows that a network keeps to the equations, sweep after sweep.
+part of network
+
+pub proof fn starts_as_equations(network: Network) {
+  require network.is_fresh()
+
+  claim network.is_after(0)
+}
+
+pub proof fn follows_equations(before: Network, after: Network, done: Int) {
+  require done >= 0, before.is_after(done), after.is_swept_from(before)
+
+  claim after.program() == before.program() and after.is_after(done + 1)
+
+  program = before.program()
+  prove after.program() == program
+  prove every i in 0..program.size {
+    has_registers_of(after.integrators[i], program, done + 1)
+      and after.heard[program[i].number] == equations.pulse(program, program[i].number, done + 1)
+  } by {
+    step_follows_equations(before, after, done, i)
+  }
+
+  prove every source: Source {
+    after.heard[source] == equations.pulse(program, source, done + 1)
+  } by {
+    line_follows_equations(after, done + 1, source)
+  }
+}
+
+proof fn step_follows_equations(before: Network, after: Network, done: Int, i: Int) {
+  require done >= 0,
+    before.is_after(done),
+    0 <= i < before.integrators.size,
+    i < after.integrators.size
+  require is_stepped(before.integrators[i], after.integrators[i], before.heard, after.heard)
+
+  spec program = before.program()
+  spec unit = program[i]
+  claim has_registers_of(after.integrators[i], program, done + 1)
+  claim after.heard[unit.number] == equations.pulse(program, unit.number, done + 1)
+
+  stepped = after.integrators[i]
+  prove has_registers_of(before.integrators[i], program, done)
+  prove stepped.y == equations.y(program, unit, done + 1)
+  prove stepped.ledger.added == equations.added(program, unit, done + 1)
+  pulses_are_rounded(stepped)
+  prove stepped.ledger.pulses == equations.net_pulses(program, unit, done + 1)
+  prove program.find_where(each => each.number == unit.number % 0x80) == i
+  prove after.heard[unit.number] == equations.pulse(program, unit.number, done + 1)
+}
+
+proof fn line_follows_equations(network: Network, sweep: Int, source: Source) {
+  spec program = network.program()
+
+  require sweep > 0
+  require every i in 0..program.size {
+    network.heard[program[i].number] == equations.pulse(program, program[i].number, sweep)
+  }
+
+  claim network.heard[source] == equations.pulse(program, source, sweep)
+}
+
+proof fn pulses_are_rounded(integrator: Integrator) {
+  spec worth = equations.worth(integrator.instruction)
+  claim integrator.ledger.pulses == (integrator.ledger.added + worth / 2).floor_div(worth)
+}
