@@ -1,7 +1,8 @@
 // A curve is one run of the machine: a network, and the two of its streams that drive the pen.
+import ./equations
 import ./network { Network, Overflow }
 import ./plotter { Point, Step, Stroke }
-import ./word { Source }
+import ./word { Instruction, Source }
 
 // The settings of the machine's panel for one curve.
 pub data Panel { x: Source, y: Source, start: Point, sweeps: u32 }
@@ -13,7 +14,22 @@ pub data Plot { stroke: Stroke, network: Network }
 pub data Stopped { sweep: Int, overflow: Overflow }
 
 pub fn run(panel: Panel, take network: Network) -> Plot fails Stopped {
+  proved require network.is_fresh()
+
+  spec program = (old network).program()
+  claim succeeds == equations.fits_through(program, panel.sweeps)
+  claim if fails Stopped { sweep, overflow } {
+    1 <= sweep <= panel.sweeps and is_first_overflow(program, sweep, overflow)
+  }
+
+  // The registers are those of the last sweep, and the pen took each sweep's step, in order.
+  claim if succeeds {
+    result.network.program() == program and result.network.is_after(panel.sweeps)
+  }
+
   claim if succeeds { result.stroke.start == panel.start }
+  claim if succeeds { moves(result.stroke) == path(program, panel, panel.sweeps) }
+
   claim if succeeds {
     follows(result.stroke.steps.sum(step => Int(step.x)), panel.x, old network, result.network)
       and follows(
@@ -24,13 +40,47 @@ pub fn run(panel: Panel, take network: Network) -> Plot fails Stopped {
       )
   }
 
+  proof network.starts_as_equations()
   var stroke = Stroke { start: panel.start }
   for done in 0..Int(panel.sweeps) {
+    invariant network.program() == program and network.is_after(done)
+    invariant equations.fits_through(program, done)
+    invariant moves(stroke) == path(program, panel, done)
+
+    spec before = network
+    proof before.outgrows_as_equations(done)
     network.sweep() catch overflow { fail Stopped { sweep: done + 1, overflow } }
+    proof network.follows_equations(before, done)
     stroke.add(Step { x: network.pulse(panel.x), y: network.pulse(panel.y) })
   }
 
   Plot { stroke, network }
+}
+
+// Nothing overflowed in an earlier sweep, or has a lower number and overflowed in this one.
+spec fn is_first_overflow(program: [Instruction], sweep: Int, overflow: Overflow) -> Bool {
+  named = overflow.instruction
+  program.has(named)
+    and equations.outgrows(program, named, sweep)
+    and overflow.y == equations.y(program, named, sweep)
+    and equations.fits_through(program, sweep - 1)
+    and every unit in program {
+      if equations.outgrows(program, unit, sweep) { named.number <= unit.number }
+    }
+}
+
+spec data Move { x: Int, y: Int }
+
+spec fn moves(stroke: Stroke) -> [Move] { stroke.steps.map(step => Move { x: step.x, y: step.y }) }
+
+// The pulses of the pen's two sources in each sweep so far, but for the sweeps where neither
+// pulsed.
+spec fn path(program: [Instruction], panel: Panel, sweep: Int) -> [Move] {
+  if sweep <= 0 { return [] }
+  earlier = path(program, panel, sweep - 1)
+  x = equations.pulse(program, panel.x, sweep)
+  y = equations.pulse(program, panel.y, sweep)
+  if x == 0 and y == 0 { earlier } else { earlier + [Move { x, y }] }
 }
 
 // If an integrator drives a motor, the pen's travel is exactly that integrator's net pulses.

@@ -62,6 +62,10 @@ fn Line.is_card(self) -> Bool { @parts.first() is some("curve") }
 fn Line.mistake(self, take problem: Problem) -> Mistake { Mistake { line: @number, problem } }
 
 pub fn parse(text: Str) -> List<Curve> fails Mistake {
+  claim if succeeds {
+    result.size > 0 and every each in result { each.network.is_fresh() }
+  }
+
   var lines = List<Line>()
   for at, line in text.lines() {
     parts = line.cut('#').0.words().list()

@@ -1,30 +1,37 @@
 // The induction which shows that a network keeps to the equations, sweep after sweep.
 part of network
 
-pub proof fn starts_as_equations(network: Network) {
-  require network.is_fresh()
+pub proof fn Network.starts_as_equations(self) {
+  require @is_fresh()
 
-  claim network.is_after(0)
+  claim @is_after(0)
 }
 
-pub proof fn follows_equations(before: Network, after: Network, done: Int) {
-  require done >= 0, before.is_after(done), after.is_swept_from(before)
+pub proof fn Network.outgrows_as_equations(self, done: Int) {
+  require done >= 0, @is_after(done)
 
-  claim after.program() == before.program() and after.is_after(done + 1)
+  claim every each in @integrators {
+    next_y(each, @heard) == equations.y(@program(), each.instruction, done + 1)
+      and outgrows(each, @heard) == equations.outgrows(@program(), each.instruction, done + 1)
+  }
+}
+
+pub proof fn Network.follows_equations(self, before: Network, done: Int) {
+  require done >= 0, before.is_after(done), @is_swept_from(before)
+
+  claim @program() == before.program() and @is_after(done + 1)
 
   program = before.program()
-  prove after.program() == program
+  prove @program() == program
   prove every i in 0..program.size {
-    has_registers_of(after.integrators[i], program, done + 1)
-      and after.heard[program[i].number] == equations.pulse(program, program[i].number, done + 1)
+    has_registers_of(@integrators[i], program, done + 1)
+      and @heard[program[i].number] == equations.pulse(program, program[i].number, done + 1)
   } by {
-    step_follows_equations(before, after, done, i)
+    step_follows_equations(before, self, done, i)
   }
 
-  prove every source: Source {
-    after.heard[source] == equations.pulse(program, source, done + 1)
-  } by {
-    line_follows_equations(after, done + 1, source)
+  prove every source: Source { @heard[source] == equations.pulse(program, source, done + 1) } by {
+    line_follows_equations(self, done + 1, source)
   }
 }
 
