@@ -30,14 +30,10 @@ pub fn run(panel: Panel, take network: Network) -> Plot fails Stopped {
   claim if succeeds { result.stroke.start == panel.start }
   claim if succeeds { moves(result.stroke) == path(program, panel, panel.sweeps) }
 
+  // However it got there, the pen ends up as far from its start as its sources' net pulses.
   claim if succeeds {
-    follows(result.stroke.steps.sum(step => Int(step.x)), panel.x, old network, result.network)
-      and follows(
-        result.stroke.steps.sum(step => Int(step.y)),
-        panel.y,
-        old network,
-        result.network,
-      )
+    is_net_pulses(result.stroke.travel_x(), panel.x, panel.sweeps, result.network)
+      and is_net_pulses(result.stroke.travel_y(), panel.y, panel.sweeps, result.network)
   }
 
   proof network.starts_as_equations()
@@ -83,11 +79,14 @@ spec fn path(program: [Instruction], panel: Panel, sweep: Int) -> [Move] {
   if x == 0 and y == 0 { earlier } else { earlier + [Move { x, y }] }
 }
 
-// If an integrator drives a motor, the pen's travel is exactly that integrator's net pulses.
-spec fn follows(travel: Int, source: Source, before: Network, after: Network) -> Bool {
-  after.integrators.size == before.integrators.size and every i in 0..after.integrators.size {
-    number = after.integrators[i].instruction.number
-    pulses = after.integrators[i].ledger.pulses - before.integrators[i].ledger.pulses
-    (source != number or travel == pulses) and (source != number + 128 or travel == -pulses)
+// This doesn't use the equations. An integrator's net pulses are those in its own ledger.
+spec fn is_net_pulses(travel: Int, source: Source, sweeps: Int, after: Network) -> Bool {
+  forward = if source < 0x80 { travel } else { -travel }
+  match source % 0x80 {
+    0x00 => forward == 0
+    0x7f => forward == sweeps
+    else => every each in after.integrators {
+      if each.instruction.number == source % 0x80 { forward == each.ledger.pulses }
+    }
   }
 }

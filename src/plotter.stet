@@ -41,7 +41,12 @@ pub fn bounds(strokes: [Stroke]) -> Bounds {
   Bounds { low, high }
 }
 
+pub spec fn Stroke.travel_x(self) -> Int { @steps.sum(step => Int(step.x)) }
+pub spec fn Stroke.travel_y(self) -> Int { @steps.sum(step => Int(step.y)) }
+
 // How far the pen's last place is from its first, which is (0, 0) if the stroke closes.
 pub fn Stroke.gap(self) -> Point {
+  claim result.x == @travel_x() and result.y == @travel_y()
+
   Point { x: @steps.sum(step => Int(step.x)), y: @steps.sum(step => Int(step.y)) }
 }

@@ -23,12 +23,23 @@ pub fn warning(integrator: Integrator, kind: Warning) -> Text {
 }
 
 pub fn closure(stroke: Stroke) -> Text {
+  spec x = stroke.travel_x()
+  spec y = stroke.travel_y()
+  claim result.starts_with("closes exactly") == (x == 0 and y == 0)
+  claim if x != 0 or y != 0 {
+    result.contains("(x ".bytes + with_sign(x) + ", y ".bytes + with_sign(y) + ")".bytes)
+  }
+
   gap = stroke.gap()
   length = stroke.steps.size.with_noun("pen step", "pen steps")
   if gap.x == 0 and gap.y == 0 { return "closes exactly, after {length}" }
 
   distance = F64(gap.x).hypot(F64(gap.y))
   "misses closing by {distance.to_fixed(2)} steps (x {signed(gap.x)}, y {signed(gap.y)}), after {length}"
+}
+
+spec fn with_sign(n: Int) -> [u8] {
+  if n > 0 { ['+'] + signed_decimal(n) } else { signed_decimal(n) }
 }
 
 fn signed(n: Int) -> Text {
