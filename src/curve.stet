@@ -27,8 +27,7 @@ pub fn run(panel: Panel, take network: Network) -> Plot fails Stopped {
     result.network.program() == program and result.network.is_after(panel.sweeps)
   }
 
-  claim if succeeds { result.stroke.start == panel.start }
-  claim if succeeds { moves(result.stroke) == path(program, panel, panel.sweeps) }
+  claim if succeeds { is_drawn(result.stroke, program, panel) }
 
   // However it got there, the pen ends up as far from its start as its sources' net pulses.
   claim if succeeds {
@@ -63,6 +62,10 @@ spec fn is_first_overflow(program: [Instruction], sweep: Int, overflow: Overflow
     and every unit in program {
       if equations.outgrows(program, unit, sweep) { named.number <= unit.number }
     }
+}
+
+pub spec fn is_drawn(stroke: Stroke, program: [Instruction], panel: Panel) -> Bool {
+  stroke.start == panel.start and moves(stroke) == path(program, panel, panel.sweeps)
 }
 
 spec data Move { x: Int, y: Int }

@@ -9,6 +9,17 @@ import ./report
 import ./scaling
 import ./svg
 
+// Nothing is written, to a file or to standard output, after a mistake or an overflow. The only
+// other output is the command line's help.
+claim before io.save_or_print(_, _) { deck.parse returned _ and curve.run never failed }
+claim before io.with_stdout(_) { deck.parse returned _ and curve.run never failed }
+claim never uses Stdout except [io.save_or_print, io.with_stdout, cli.read, cli.report]
+claim never uses files except [files.read, io.save_or_print]
+
+// What's drawn is all that the deck's run returned.
+claim before svg.write(strokes, _) { last run_deck returned drawn and strokes == drawn }
+claim before preview.render(strokes) { last run_deck returned drawn and strokes == drawn }
+
 // Emulates a digital differential analyzer and its drafting plotter.
 type Command =
   | draw(deck: cli.FileOrDash, Draw)  // run a deck, and write its drawing as SVG
@@ -43,6 +54,16 @@ fn load(file: cli.FileOrDash) -> List<Curve> {
 
 // Runs all of a deck's curves before anything is drawn, so that an overflow leaves no drawing.
 fn run_deck(file: cli.FileOrDash) -> List<Stroke> {
+  // Each curve is drawn once, in the deck's order.
+  claim if succeeds {
+    last deck.parse returned curves and result.size == curves.size and every i in 0..curves.size {
+      curve.is_drawn(result[i], curves[i].network.program(), curves[i].panel)
+    }
+  }
+
+  // A miss is measured on the stroke that was just drawn.
+  claim before report.closure(stroke) { last curve.run returned plot and stroke == plot.stroke }
+
   var strokes = List<Stroke>()
   for each in load(file) {
     place = "{file.text()}:{each.line}: {each.name}"
