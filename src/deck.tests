@@ -1,3 +1,5 @@
+import ./plain_reader { Card, Fault }
+
 const card = "curve c x=7F y=00 sweeps=1"
 
 // Returns the line and the message for a deck that's refused.
@@ -56,6 +58,7 @@ test "a mistake on a card is refused" {
     expect parse(text) fails Mistake { line: 1, problem: :bad_name }
   }
 
+  expect complaint("curve") == "1: expected the curve's name, made of letters, digits, - and _"
   expect complaint("{card} colour=red") == "1: a card has no setting \"colour\""
   expect complaint("{card} x=00") == "1: the card sets x twice"
   expect complaint("{card} closed=no") == "1: expected closed, with no value"
@@ -69,4 +72,79 @@ test "a mistake on a card is refused" {
   ] {
     expect parse("curve c {setting}") fails Mistake { problem: :bad_setting(_), .. }
   }
+}
+
+fn as_card(read: Curve) -> Card {
+  words = read.network.integrators.map(each => {
+    unit = each.instruction
+    var bits = 0
+    for byte in [unit.number, unit.length, unit.dx, unit.dy[0], unit.dy[1]] {
+      bits = bits * 256 + byte
+    }
+
+    u64(bits * 0x100_0000 + if unit.y < 0 { 0x80_0000 - unit.y } else { unit.y })
+  })
+
+  panel = read.panel
+  Card {
+    name: read.name,
+    line: read.line,
+    x: panel.x,
+    y: panel.y,
+    at: (panel.start.x, panel.start.y),
+    sweeps: panel.sweeps,
+    is_closed: read.is_closed,
+    words,
+  }
+}
+
+fn as_fault(problem: Problem) -> Fault {
+  match problem {
+    :no_curves => :empty_deck
+    :word_before_card => :stray_word
+    :not_a_word | :bad_word(_) => :wrong_word
+    :miswired(:repeated(number)) => :repeated(number)
+    :miswired(:missing(number)) => :missing(number)
+    :bad_name
+      | :unknown_setting(_)
+      | :missing_setting(_)
+      | :repeated_setting(_)
+      | :bad_setting(_) => :wrong_card
+  }
+}
+
+// The deck has to be read as it says, or else refused for a mistake that's really on that line.
+fn is_read_rightly(text: Str) -> Bool {
+  expected = plain_reader.read(text)
+  curves = parse(text) catch e { return expected.faults.has((e.line, as_fault(e.problem))) }
+  expected.faults.is_empty() and curves.map(each => as_card(each)) == expected.cards
+}
+
+// Its values are at their limits, or one slip away from them.
+const sample = """
+  # A sample
+  curve a-Z_9 x=01 y=fE at=-2147483648,+2147483647 sweeps=4294967295 closed
+  7E 17 81 7F 00 FFFFFF #y
+
+  01017e80ff000001
+  curve b sweeps=0 at=2147483647,-2147483648 y=7F x=83
+  03 0A 02 03 82 8003FF
+  02 04 00 00 00 800000
+  """
+
+// What a slip of the hand might type.
+const slips = "0123789AaEFfGx=,+-_#. \t\r\n\u{c}\0é\u{a0}\u{feff}"
+
+test "a deck with any one slip is read as it says, or refused at a line that's wrong" {
+  expect plain_reader.read(sample).faults == [] and is_read_rightly(sample)
+
+  var misread = List<Text>()
+  for at in 0..=sample.size {
+    (before, rest, later) = (sample[..at], sample[at..], sample[min(at + 1, sample.size)..])
+    var damaged: List<Text> = [before, rest, "{before}{later}"]
+    for slip in slips.chars { damaged += ["{before}{slip}{rest}", "{before}{slip}{later}"] }
+    misread += damaged.filter(text => not is_read_rightly(text))
+  }
+
+  expect misread.first_items(3) == []
 }
