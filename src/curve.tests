@@ -1,6 +1,7 @@
 import math { tau }
 import random
 import ./deck
+import ./drawn { any_source, any_word }
 import ./model { Outcome }
 
 const spiral_deck: Str = embed "../examples/spiral.dda"
@@ -13,24 +14,6 @@ fn outcome(words: [u64], x: Source, y: Source, sweeps: u32) -> Outcome {
   }
 
   :drew(plot.stroke.steps.map(step => (Int(step.x), Int(step.y))))
-}
-
-fn any_source(edit rng: random.Rng, numbers: [Int]) -> u8 {
-  stream = match rng.below(5) {
-    0 => 0x00
-    1 => 0x7f
-    else => numbers[rng.below(numbers.size)]
-  }
-
-  u8(stream + 0x80 * rng.below(2))
-}
-
-// Most registers are short, so that they pulse often and some runs overflow.
-fn any_word(edit rng: random.Rng, number: Int, numbers: [Int]) -> u64 {
-  length = if rng.below(8) == 0 { 1 + rng.below(23) } else { 5 + rng.below(5) }
-  var bits = u64(number * 256 + length)
-  for _ in 0..3 { bits = bits * 256 + any_source(edit rng, numbers) }
-  bits * 0x100_0000 + u64(0x80_0000 * rng.below(2) + rng.below(1 << length))
 }
 
 test "any network, in any order, does what the plain machine does" (seed: u32) {

@@ -1,3 +1,5 @@
+import random
+import ./drawn { slips }
 import ./plain_reader { Card, Fault }
 
 const card = "curve c x=7F y=00 sweeps=1"
@@ -132,9 +134,6 @@ const sample = """
   02 04 00 00 00 800000
   """
 
-// What a slip of the hand might type.
-const slips = "0123789AaEFfGx=,+-_#. \t\r\n\u{c}\0é\u{a0}\u{feff}"
-
 test "a deck with any one slip is read as it says, or refused at a line that's wrong" {
   expect plain_reader.read(sample).faults == [] and is_read_rightly(sample)
 
@@ -147,4 +146,27 @@ test "a deck with any one slip is read as it says, or refused at a line that's w
   }
 
   expect misread.first_items(3) == []
+}
+
+test "a drawn deck is read as it was written" (seed: u32) {
+  var rng = random.new(seed)
+  deck = drawn.any_deck(edit rng)
+  expect parse(deck.text).map(each => as_card(each)) == deck.cards
+}
+
+test "a damaged deck is read as it says, or refused at a line that's wrong" (seed: u32) {
+  var rng = random.new(seed)
+  for _ in 0..10 {
+    var text = drawn.any_deck(edit rng).text
+    for _ in 0..4 {
+      text = drawn.damage(edit rng, text)
+      expect is_read_rightly(text)
+    }
+  }
+}
+
+test "any text at all is read as it says, or refused at a line that's wrong" (text: Text) {
+  expect is_read_rightly(text)
+    and is_read_rightly("{card} {text}")
+    and is_read_rightly("{card}\n{text}")
 }

@@ -1,0 +1,133 @@
+// Draws words and whole decks at random, for tests to share.
+import random
+import ./plain_reader { Card }
+
+pub fn any_source(edit rng: random.Rng, numbers: [Int]) -> u8 {
+  stream = match rng.below(5) {
+    0 => 0x00
+    1 => 0x7f
+    else => numbers[rng.below(numbers.size)]
+  }
+
+  u8(stream + 0x80 * rng.below(2))
+}
+
+// Most registers are short, so that they pulse often and some runs overflow.
+pub fn any_word(edit rng: random.Rng, number: Int, numbers: [Int]) -> u64 {
+  length = if rng.below(8) == 0 { 1 + rng.below(23) } else { 5 + rng.below(5) }
+  var bits = u64(number * 256 + length)
+  for _ in 0..3 { bits = bits * 256 + any_source(edit rng, numbers) }
+  bits * 0x100_0000 + u64(0x80_0000 * rng.below(2) + rng.below(1 << length))
+}
+
+// A deck's text, and the curves that it was written from.
+pub data Deck { text: Text = "", cards: List<Card> = [] }
+
+// A deck with no mistakes, which is spelled in any of the ways that are allowed.
+pub fn any_deck(edit rng: random.Rng) -> Deck {
+  var lines = List<Text>(), cards = List<Card>()
+  for _ in 0..1 + rng.below(3) {
+    while rng.below(3) == 0 {
+      lines.push(one_of(edit rng, ["", " \t", "# curve é", "#0101000000000000"]))
+    }
+
+    card = any_card(edit rng, lines.size + 1)
+    lines.push(spell_card(edit rng, card))
+    for word in rng.sample(card.words, card.words.size) {
+      if rng.below(5) == 0 { lines.push("") }
+      lines.push(spell_word(edit rng, word))
+    }
+
+    cards.push(card)
+  }
+
+  var text = one_of(edit rng, ["", "", "\u{feff}"])
+  for line in lines {
+    text.add(line + one_of(edit rng, ["\n", "\n", "\r\n", " \n", "# x=00 closed\n"]))
+  }
+
+  if rng.below(2) == 0 { _ = text.pop() }
+  Deck { text, cards }
+}
+
+fn any_card(edit rng: random.Rng, line: Int) -> Card {
+  numbers = rng.sample([0x01, 0x02, 0x03, 0x0a, 0x40, 0x7e], rng.below(5))
+  streams = numbers + [0x7f]
+  words = numbers.map(number => {
+    word = any_word(edit rng, number, streams)
+
+    // A Card has no negative zero.
+    if word % 0x100_0000 == 0x80_0000 { word - 0x80_0000 } else { word }
+  })
+
+  Card {
+    name: one_of(edit rng, ["a", "Rim-2_b", "curve", "closed", "01"]),
+    line,
+    x: any_source(edit rng, streams),
+    y: any_source(edit rng, streams),
+    at: if rng.below(3) == 0 { (0, 0) } else { (rng.between(-99, 99), rng.between(-99, 99)) },
+    sweeps: rng.below(if rng.below(4) == 0 { 3 } else { 100 }),
+    is_closed: rng.below(2) == 0,
+    words: words.sorted(),
+  }
+}
+
+fn spell_card(edit rng: random.Rng, card: Card) -> Text {
+  var settings: List<Text> = [
+    "x={any_case(edit rng, card.x.hex(2))}",
+    "y={any_case(edit rng, card.y.hex(2))}",
+    "sweeps={card.sweeps.zero_pad(rng.below(4))}",
+  ]
+  if card.at != (0, 0) or rng.below(2) == 0 { settings.push("at={card.at.0},{card.at.1}") }
+  if card.is_closed { settings.push("closed") }
+  rng.shuffle(edit settings)
+
+  var text = "{one_of(edit rng, ["", " "])}curve {card.name}"
+  for setting in settings {
+    text.add(one_of(edit rng, [" ", " ", "\t", "   "]) + setting)
+  }
+
+  text
+}
+
+fn spell_word(edit rng: random.Rng, word: u64) -> Text {
+  var text = ""
+  for digit in any_case(edit rng, Int(word).hex(16)).chars {
+    text.add("{one_of(edit rng, ["", "", "", " ", "\t"])}{digit}")
+  }
+
+  text
+}
+
+fn any_case(edit rng: random.Rng, digits: Str) -> Text {
+  if rng.below(2) == 0 { digits.upper_ascii() } else { digits.lower_ascii() }
+}
+
+fn one_of(edit rng: random.Rng, choices: [Str]) -> Text { choices[rng.below(choices.size)] }
+
+// What a slip of the hand might type.
+pub const slips = "0123789AaEFfGx=,+-_#. \t\r\n\u{c}\0é\u{a0}\u{feff}"
+
+// Drops, repeats, moves or mistypes one of a deck's lines, or one of their parts or characters.
+pub fn damage(edit rng: random.Rng, text: Str) -> Text {
+  separator = one_of(edit rng, ["\n", " ", ""])
+  var pieces: List<Text> = if separator == "" {
+    text.char_list().map(c => "{c}")
+  } else {
+    text.split_text(separator).map(piece => "{piece}")
+  }
+
+  if pieces.is_empty() { return text }
+
+  piece = pieces.remove(rng.below(pieces.size))
+  typed = slips.char_list()
+  replacements: List<Text> = match rng.below(4) {
+    0 => []
+    1 => [piece, piece]
+    2 => [piece]
+    else => ["{piece}{typed[rng.below(typed.size)]}"]
+  }
+
+  for each in replacements { pieces.insert(rng.below(pieces.size + 1), each) }
+  pieces.join(separator)
+}
