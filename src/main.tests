@@ -1,5 +1,10 @@
 // These tests run the real main on a simulated machine.
+import random
 import server/scenarios { CommandResult, read_file, run_command }
+import ./drawn
+import ./model { Usage, byte }
+import ./plain_reader { Card }
+import ./plotter { Point, Step }
 
 const slope = "curve slope x=7F y=01 at=5,5 sweeps=4\n01 02 7F 00 00 000002\n"
 const runaway = "curve runaway x=7F y=1C sweeps=99\n1C 04 7F 7F 00 00000D\n"
@@ -104,5 +109,83 @@ test "show sketches the drawing, unless the run overflows" with scenarios {
   with_decks(() => {
     expect run_command("show slope") == CommandResult { stdout: "⠔⠊⠁\n" }
     expect run_command("show both") == run_command("draw both")
+  })
+}
+
+fn register(word: u64) -> Text {
+  "its {byte(word, 1)}-bit register holds up to ±{2.pow(byte(word, 1)) - 1}"
+}
+
+fn name_of(word: u64) -> Text { "integrator {byte(word, 0).hex(2).upper_ascii()}" }
+
+fn plain_warning(word: u64, usage: Usage) -> Text? {
+  if not usage.has_pulsed { return "never emitted a pulse" }
+  if byte(word, 3) % 0x80 == 0 and byte(word, 4) % 0x80 == 0 { return none }
+  if 32 * usage.peak >= 31 * 2.pow(byte(word, 1)) { return "nearly overflowed" }
+  unused = List.filled_by(byte(word, 1), bit => 2.pow(bit)).count(worth => worth > usage.peak)
+  if unused >= 3 { "never used its top {unused} bits" } else { none }
+}
+
+fn plain_miss(steps: [(Int, Int)]) -> Text {
+  (x, y) = (steps.sum(step => step.0), steps.sum(step => step.1))
+  after = "after {steps.size} pen step{if steps.size == 1 { "" } else { "s" }}"
+  if (x, y) == (0, 0) { return "closes exactly, {after}" }
+  signed = [x, y].map(n => "{if n > 0 { "+" } else { "" }}{n}")
+  "misses closing by {F64(x * x + y * y).sqrt().to_fixed(2)} steps (x {signed[0]}, y {signed[1]}), {after}"
+}
+
+// What `draw -` should do, by the plain machine. It borrows only the SVG writer, which svg.tests
+// checks by reading its files back.
+fn plain_draw(cards: [Card]) -> CommandResult {
+  var stderr = "", strokes = List<Stroke>()
+  for card in cards {
+    place = "-:{card.line}: {card.name}"
+    (outcome, usage) = model.run_with_usage(card.words, card.x, card.y, card.sweeps)
+    match outcome {
+      :overflowed(sweep, number, y) => {
+        word = card.words.first_where(each => byte(each, 0) == number) else panic("no such word")
+        stderr.add("{place}: {name_of(word)} overflowed on sweep {sweep}: ")
+        return CommandResult {
+          exit_code: 1,
+          stderr: "{stderr}Y reached {y}, but {register(word)}\n",
+        }
+      }
+      :drew(steps) => {
+        for i, word in card.words {
+          problem = plain_warning(word, usage[i]) else continue
+          stderr.add("{place}: warning: {name_of(word)} {problem}: ")
+          stderr.add("Y peaked at {usage[i].peak}, and {register(word)}\n")
+        }
+
+        if card.is_closed { stderr.add("{place}: {plain_miss(steps)}\n") }
+        start = Point { x: card.at.0, y: card.at.1 }
+        strokes.push(Stroke { start, steps: steps.map(((x, y)) => Step { x: i8(x), y: i8(y) }) })
+      }
+    }
+  }
+
+  var file = List<u8>()
+  svg.write(strokes, piece => file.extend(piece))
+  CommandResult { stdout: file.utf8_lossy(), stderr }
+}
+
+test "any deck gets the plain machine's drawing, warnings, miss and overflow" (seed: u32)
+    with scenarios {
+  var rng = random.new(seed)
+  decks = List.filled_by(5, _ => drawn.any_deck(edit rng))
+  with_decks(
+    () => for each in decks {
+      expect run_command("draw -", input: each.text) == plain_draw(each.cards)
+    }
+  )
+}
+
+test "a mistake in a later curve is found before an earlier one runs" with scenarios {
+  with_decks(() => {
+    command = each("draw -", "draw - -o old.svg", "show -", "list -")
+    stderr = "-:4: expected a curve's card, or a word of 16 hexadecimal digits\n"
+    expect run_command(command, input: "{runaway}curve c x=00 y=00 sweeps=1\n01 02\n")
+      == CommandResult { exit_code: 2, stderr }
+    expect read_file("old.svg") == "old"
   })
 }

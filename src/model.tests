@@ -3,7 +3,10 @@
 
 pub type Outcome = drew(steps: List<(Int, Int)>) | overflowed(sweep: Int, number: Int, y: Int)
 
-fn byte(word: u64, position: Int) -> Int { Int(word.be_bytes()[position]) }
+// How an integrator's Y was used: its largest magnitude, and whether it ever made a pulse.
+pub data Usage { peak: Int, has_pulsed: Bool = false }
+
+pub fn byte(word: u64, position: Int) -> Int { Int(word.be_bytes()[position]) }
 
 fn starting_y(word: u64) -> Int {
   digits = Int(word % 0x100_0000)
@@ -15,10 +18,15 @@ fn pulse_of(source: Int, pulses: Map<Int, Int>) -> Int {
   if source == 0x7f { 1 } else { pulses.get(source) else 0 }
 }
 
+pub fn run(words: [u64], x: Int, y: Int, sweeps: Int) -> Outcome {
+  run_with_usage(words, x, y, sweeps).0
+}
+
 // It keeps no remainder. An integrator's pulses so far are its whole sum, divided by a pulse's
 // worth and rounded to the nearest, so the real machine only agrees if it loses nothing.
-pub fn run(words: [u64], x: Int, y: Int, sweeps: Int) -> Outcome {
+pub fn run_with_usage(words: [u64], x: Int, y: Int, sweeps: Int) -> (Outcome, List<Usage>) {
   var ys = words.map(word => starting_y(word))
+  var usage = ys.map(start => Usage { peak: start.abs() })
   var sums = List.filled(words.size, 0), counts = List.filled(words.size, 0)
   var previous = Map<Int, Int>(), steps = List<(Int, Int)>()
   for sweep in 1..=sweeps {
@@ -30,14 +38,16 @@ pub fn run(words: [u64], x: Int, y: Int, sweeps: Int) -> Outcome {
       sums[i] += ys[i] * pulse_of(byte(word, 2), previous)
       count = (2 * sums[i] + worth).floor_div(2 * worth)
       pulses[byte(word, 0)] = count - counts[i]
+      usage[i].peak = max(usage[i].peak, ys[i].abs())
+      if count != counts[i] { usage[i].has_pulsed = true }
       counts[i] = count
     }
 
-    if outgrown.min() is some((number, value)) { return :overflowed(sweep, number, value) }
+    if outgrown.min() is some((number, value)) { return (:overflowed(sweep, number, value), usage) }
     step = (pulse_of(x, pulses), pulse_of(y, pulses))
     if step != (0, 0) { steps.push(step) }
     previous = pulses
   }
 
-  :drew(steps)
+  (:drew(steps), usage)
 }
