@@ -1,6 +1,7 @@
-// Draws words and whole decks at random, for tests to share.
+// Draws words, decks and strokes at random, for tests to share.
 import random
 import ./plain_reader { Card }
+import ./plotter { Point, Step, Stroke }
 
 pub fn any_source(edit rng: random.Rng, numbers: [Int]) -> u8 {
   stream = match rng.below(5) {
@@ -130,4 +131,21 @@ pub fn damage(edit rng: random.Rng, text: Str) -> Text {
 
   for each in replacements { pieces.insert(rng.below(pieces.size + 1), each) }
   pieces.join(separator)
+}
+
+// A few strokes of straight runs, which are sometimes too large to sketch at full size.
+pub fn any_strokes(edit rng: random.Rng) -> List<Stroke> {
+  reach = [4, 40, 400][rng.below(3)]
+  List.filled_by(1 + rng.below(3), _ => {
+    var stroke = Stroke {
+      start: Point { x: rng.between(-reach, reach), y: rng.between(-reach, reach) },
+    }
+
+    for _ in 0..rng.below(8) {
+      step = Step { x: i8(rng.between(-1, 1)), y: i8(rng.between(-1, 1)) }
+      for _ in 0..rng.below(30) { stroke.add(step) }
+    }
+
+    stroke
+  })
 }

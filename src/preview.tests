@@ -1,3 +1,5 @@
+import random
+import ./drawn
 import ./plotter { Point, Step }
 
 fn line(x: Int, y: Int, step: Step, count: Size) -> Stroke {
@@ -20,4 +22,37 @@ test "any drawing fits the terminal" (first: (i32, i32), second: (i32, i32), ste
   strokes = [first, second].map(((x, y)) => Stroke { start: Point { x, y }, steps })
   text = render(strokes)
   expect text.lines().size <= max_rows and text.lines().all(row => row.char_count() <= max_columns)
+}
+
+// Reads a sketch's dots back, as (column, row). Unicode numbers a character's dots in this order.
+fn dots_of(sketch: Str) -> Set<(Int, Int)> {
+  offsets = [(0, 0), (0, 1), (0, 2), (1, 0), (1, 1), (1, 2), (0, 3), (1, 3)]
+  var dots = Set<(Int, Int)>()
+  for row, text in sketch.lines() {
+    for column, c in text.char_list() {
+      pattern = if c == ' ' { 0 } else { Int(c) - 0x2800 }
+      for bit, (x, y) in offsets {
+        if pattern / 2.pow(bit) % 2 == 1 { dots.add((2 * column + x, 4 * row + y)) }
+      }
+    }
+  }
+
+  dots
+}
+
+test "a sketch has a dot wherever the pen went and nowhere else, as large as will fit" (seed: u32) {
+  var rng = random.new(seed), expected = Set<(Int, Int)>(), scale = 1
+  strokes = drawn.any_strokes(edit rng)
+  ink = plotter.bounds(strokes)
+  while (ink.high.x - ink.low.x) / scale >= 156 or (ink.high.y - ink.low.y) / scale >= 144 {
+    scale += 1
+  }
+
+  for stroke in strokes {
+    stroke.each_point(pen => {
+      _ = expected.add(((pen.x - ink.low.x) / scale, (ink.high.y - pen.y) / scale))
+    })
+  }
+
+  expect dots_of(render(strokes)) == expected
 }

@@ -1,3 +1,5 @@
+import random
+import ./drawn
 import ./plotter { Point }
 
 fn written(strokes: [Stroke]) -> Text {
@@ -51,4 +53,15 @@ test "a path that's longer than the buffer loses nothing" {
   steps = List.filled_by(buffer_size, i => Step { x: 1, y: i8(i % 3 - 1) })
   stroke = Stroke { start: Point { x: 0, y: 0 }, steps }
   expect traced(written([stroke])) == stroke
+}
+
+test "several strokes are all read back, in order, on a sheet that holds them" (seed: u32) {
+  var rng = random.new(seed)
+  strokes = drawn.any_strokes(edit rng)
+  file = written(strokes)
+  expect file.split_text("<path").list()[1..].map(path => traced("<path{path}")) == strokes
+
+  ink = plotter.bounds(strokes)
+  size = "{ink.high.x - ink.low.x + 100} {ink.high.y - ink.low.y + 100}"
+  expect file.contains("viewBox=\"{ink.low.x - 50} {-ink.high.y - 50} {size}\"")
 }
