@@ -16,6 +16,10 @@ pub data Stopped { sweep: Int, overflow: Overflow }
 pub fn run(panel: Panel, take network: Network) -> Plot fails Stopped {
   proved require network.is_fresh()
 
+  claim never panics
+  claim terminates
+
+  // It stops exactly when some Y outgrows its register, and says truly which and when.
   spec program = (old network).program()
   claim succeeds == equations.fits_through(program, panel.sweeps)
   claim if fails Stopped { sweep, overflow } {

@@ -16,6 +16,11 @@ claim before io.with_stdout(_) { deck.parse returned _ and curve.run never faile
 claim never uses Stdout except [io.save_or_print, io.with_stdout, cli.read, cli.report]
 claim never uses files except [files.read, io.save_or_print]
 
+// Nor is anything written while a curve has yet to run, since that one might overflow.
+claim before curve.run(_, _) {
+  io.save_or_print never called and io.with_stdout never called
+}
+
 // What's drawn is all that the deck's run returned.
 claim before svg.write(strokes, _) { last run_deck returned drawn and strokes == drawn }
 claim before preview.render(strokes) { last run_deck returned drawn and strokes == drawn }
