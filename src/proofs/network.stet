@@ -7,6 +7,7 @@ pub proof fn Network.starts_as_equations(self) {
   claim @is_after(0)
 }
 
+// The next sweep overflows just where the equations say.
 pub proof fn Network.outgrows_as_equations(self, done: Int) {
   require done >= 0, @is_after(done)
 
@@ -35,6 +36,7 @@ pub proof fn Network.follows_equations(self, before: Network, done: Int) {
   }
 }
 
+// One integrator keeps to the equations, and so does its own line.
 proof fn step_follows_equations(before: Network, after: Network, done: Int, i: Int) {
   require done >= 0,
     before.is_after(done),
@@ -50,6 +52,8 @@ proof fn step_follows_equations(before: Network, after: Network, done: Int, i: I
   stepped = after.integrators[i]
   prove has_registers_of(before.integrators[i], program, done)
   prove stepped.y == equations.y(program, unit, done + 1)
+
+  // The sums agree, and both sides get their pulses by rounding that sum.
   prove stepped.ledger.added == equations.added(program, unit, done + 1)
   pulses_are_rounded(stepped)
   prove stepped.ledger.pulses == equations.net_pulses(program, unit, done + 1)
@@ -57,6 +61,7 @@ proof fn step_follows_equations(before: Network, after: Network, done: Int, i: I
   prove after.heard[unit.number] == equations.pulse(program, unit.number, done + 1)
 }
 
+// The integrators' own lines decide all the others: reversed, unused, the clock and no source.
 proof fn line_follows_equations(network: Network, sweep: Int, source: Source) {
   spec program = network.program()
 
@@ -68,6 +73,7 @@ proof fn line_follows_equations(network: Network, sweep: Int, source: Source) {
   claim network.heard[source] == equations.pulse(program, source, sweep)
 }
 
+// A remainder that starts half full makes the count of pulses the rounded sum.
 proof fn pulses_are_rounded(integrator: Integrator) {
   spec worth = equations.worth(integrator.instruction)
   claim integrator.ledger.pulses == (integrator.ledger.added + worth / 2).floor_div(worth)
