@@ -17,10 +17,12 @@ SPEC.md is a brief, so the instruction word, the deck and the plotter are this p
 6. A word means just what its fields say. A deck with a mistake is refused, with its line, and nothing is drawn.
 
 ## Other rules
-- If several integrators overflow in one sweep, the one with the lowest number is named. Later curves aren't run.
+- If several integrators overflow in one sweep, the one with the lowest number is named. Later curves aren't run, and the warnings and misses of earlier ones are still reported.
 - The whole deck is checked before any curve runs, and one mistake is reported. It's a mistake to use a number twice in a curve, or to name an integrator that the curve doesn't have.
 - A curve's name is ASCII letters, digits, `-` and `_`, and needn't be unique, since messages give its line too.
 - The panel's registers have 32 bits: `sweeps` is from 0 to 4,294,967,295, and each part of `at` is a signed 32-bit number. The paper has no edge.
+- Each part of `at` may have a `+` or a `-`, and `sweeps` has no sign. Hexadecimal digits may be in either case, but `curve` and the settings' names are in lower case.
+- A line ends with LF. A tab, a form feed or a CR counts as a space, and a byte order mark at the start of a deck is ignored.
 - A negative zero for Y is zero, and the source 80 is none.
 - An integrator gets at most one warning, and "never emitted a pulse" comes first.
 - A sweep in which both motors move counts as one pen step. A pen that never moves leaves a dot.

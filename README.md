@@ -57,19 +57,28 @@ A source is an integrator's number, 00 for none, or 7F for the clock, which puls
 A Y with no dy source is a constant ratio, and gets only the last. A little spare length is worth having: because pulses arrive a sweep late, a circle's radius r grows by about πr/2ⁿ steps in each turn.
 
 ## What's proved
-- Each integrator's pulses and remainder account exactly for everything that was added to it.
-- In a sweep, each integrator's Y, and what's added to its R, depend only on its own Y and the pulses of the sweep before.
-- A curve's instructions load as the very same machine in any order.
-- A sweep stops exactly when some Y would outgrow its register, and it names an integrator whose Y would.
-- When an integrator drives the pen, the pen's net travel is exactly that integrator's net pulses.
-- A word is accepted exactly when its fields are in range, and decodes to what they say. A curve's words are accepted together exactly when their numbers differ, and they only name integrators that are among them.
-- Decoding a word, wiring a network and sweeping it can't panic.
+src/equations.stet restates "The machine" as equations over time, with no remainders and no order among the integrators. For every curve that a deck can hold, and any number of sweeps:
+
+- **The run.** It makes just the card's number of sweeps, from fresh registers and with no integrator's pulse waiting. Each pulse takes effect on the next sweep.
+- **The accounts.** Each integrator's pulses and remainder account exactly for everything that was added to it.
+- **Overflow.** The run stops exactly when some Y outgrows its register. It gives the first such sweep, the lowest-numbered integrator that overflowed in it, and the value that its Y reached.
+- **The pen.** Its steps are the pulses of its two sources, sweep by sweep and in order, whether those are integrators, the clock or none.
+- **The miss.** Its x and y are the net pulses of those two sources. The message has those numbers, and says "closes exactly" just when both are 0.
+- **The warnings.** An integrator's peak is the largest magnitude that its Y really had, and it counts as having pulsed just if it did. From those, it gets the warning that "Scaling" gives, or none, with the right number of unused bits.
+- **Order.** A curve's instructions load as the very same machine in any order.
+- **Words.** A word is accepted exactly when its fields are in range, and decodes to what they say. A curve's words are accepted together exactly when their numbers differ, and they only name integrators that are among them. If not, the word that's blamed really has that fault.
+- **The command.** The SVG writer and the sketch are given each curve's stroke once, in the deck's order. No drawing is written until the whole deck has been accepted and its last curve has run, and none after an overflow.
+- Decoding a word, wiring a network and running it can't panic, and a run always ends. It can still run out of memory (see "Speed and size").
+
+The proofs begin once a deck's text has been read into words and settings, and end at the strokes, the choice of warning, the overflow's details and the miss's x and y.
 
 ## What's only tested
-- Whole runs are compared step by step with a plain machine that keeps no remainders, on generated networks in shuffled orders. That covers the first sweep, the number of sweeps, the pen's path and which of several overflows is named.
-- Reading a deck's text, the warnings, the measured miss, the SVG, the sketch, the listing and the exit codes.
+- **Reading a deck's text,** including which line is blamed and that the pen's sources exist. It's compared with a plain reader on drawn decks, on damaged ones, and on a sample with each of its characters dropped or mistyped. Each has to be read as it says, or refused for a mistake that's really on that line.
+- **The messages and exit codes.** On drawn decks, all that `draw` prints is compared with a plain machine that shares no code with the program or the equations. That covers the wording, the miss's distance, and that every warning and miss is printed.
+- **The SVG and the sketch,** which are read back and compared with the pen's path.
+- **The listing,** on one deck that was worked by hand.
 
-Sums of pen positions are checked for overflow at run time.
+Sums of pen positions, for the miss and the outputs, are checked for overflow at run time.
 
 ## Speed and size
 A sweep takes about 3 ns for each integrator, and the longest example runs in 0.02 s. A drawing is held in memory until it's finished, at two bytes for each pen step. The longest run that a card allows takes 35 s with two integrators, and 8 GB if the pen moves in every sweep.
