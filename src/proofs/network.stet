@@ -51,6 +51,8 @@ proof fn step_follows_equations(before: Network, after: Network, done: Int, i: I
 
   stepped = after.integrators[i]
   prove has_registers_of(before.integrators[i], program, done)
+
+  // Y agrees, since the pulses that it heard do.
   prove stepped.y == equations.y(program, unit, done + 1)
 
   // The sums agree, and both sides get their pulses by rounding that sum.
