@@ -1,6 +1,6 @@
 // These tests run the real main on a simulated machine.
 import random
-import server/scenarios { CommandResult, read_file, run_command }
+import server/scenarios { CommandResult, main_host, read_file, run_command }
 import ./drawn
 import ./model { Usage, byte }
 import ./plain_reader { Card }
@@ -45,6 +45,14 @@ test "bad input exits with 2, and lost output with 3" with scenarios {
       == CommandResult { exit_code: 2, stderr: "dda: the drawing would replace the deck\n" }
     expect run_command("draw").exit_code == 2
     expect run_command("draw slope -o no/folder.svg").exit_code == 3
+  })
+}
+
+test "a deck that can't be reached is bad input, with or without -o" with scenarios {
+  with_decks(() => {
+    main_host().edit_disk(disk => { disk.denied = ["slope"] })
+    expect run_command(each("draw slope", "draw slope -o old.svg"))
+      == CommandResult { exit_code: 2, stderr: "dda: \"slope\": access is denied\n" }
   })
 }
 
