@@ -109,6 +109,9 @@ fn list(file: cli.FileOrDash) {
 }
 
 fn main() -> u8 {
+  // Whatever stops a command before its deck has been accepted is bad input.
+  claim cli.read failed or deck.parse returned _ or result == 2
+
   command = cli.read<Command>("dda") catch e { return cli.report(e) }
   {
     match command {
