@@ -21,7 +21,8 @@ claim before curve.run(_, _) {
   io.save_or_print never called and io.with_stdout never called
 }
 
-// What's drawn is all that the deck's run returned.
+// What's run is the whole deck, and what's drawn is all that its run returned.
+claim before run_deck(_, curves) { last deck.parse returned parsed and curves == parsed }
 claim before svg.write(strokes, _) { last run_deck returned drawn and strokes == drawn }
 claim before preview.render(strokes) { last run_deck returned drawn and strokes == drawn }
 
@@ -58,10 +59,12 @@ fn load(file: cli.FileOrDash) -> List<Curve> {
 }
 
 // Runs all of a deck's curves before anything is drawn, so that an overflow leaves no drawing.
-fn run_deck(file: cli.FileOrDash) -> List<Stroke> {
+fn run_deck(file: cli.FileOrDash, curves: [Curve]) -> List<Stroke> {
+  proved require every each in curves { each.network.is_fresh() }
+
   // Each curve is drawn once, in the deck's order.
   claim if succeeds {
-    last deck.parse returned curves and result.size == curves.size and every i in 0..curves.size {
+    result.size == curves.size and every i in 0..curves.size {
       curve.is_drawn(result[i], curves[i].network.program(), curves[i].panel)
     }
   }
@@ -70,7 +73,7 @@ fn run_deck(file: cli.FileOrDash) -> List<Stroke> {
   claim before report.closure(stroke) { last curve.run returned plot and stroke == plot.stroke }
 
   var strokes = List<Stroke>()
-  for each in load(file) {
+  for each in curves {
     place = "{file.text()}:{each.line}: {each.name}"
     plot = curve.run(each.panel, each.network) catch stopped {
       stop(:overflow, "{place}: {report.overflow(stopped)}")
@@ -90,16 +93,17 @@ fn run_deck(file: cli.FileOrDash) -> List<Stroke> {
 }
 
 fn draw(file: cli.FileOrDash, out: Path?) {
+  curves = load(file)
   if file.path() is some(input) and out is some(output) and io.is_same_file(input, output) {
     stop(:bad_input, "dda: the drawing would replace the deck")
   }
 
-  strokes = run_deck(file)
+  strokes = run_deck(file, curves)
   io.save_or_print(out, add => svg.write(strokes, add))
 }
 
 fn show(file: cli.FileOrDash) {
-  sketch = preview.render(run_deck(file))
+  sketch = preview.render(run_deck(file, load(file)))
   io.with_stdout(add => add(sketch))
 }
 
