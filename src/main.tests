@@ -56,6 +56,14 @@ test "a deck that can't be reached is bad input, with or without -o" with scenar
   })
 }
 
+test "a deck that came on standard input isn't replaced by its drawing" with scenarios {
+  with_decks(() => {
+    expect run_command("draw - -o slope", input: slope)
+      == CommandResult { exit_code: 2, stderr: "dda: the drawing would replace the deck\n" }
+    expect read_file("slope") == slope
+  })
+}
+
 test "only a closed curve's miss is measured, from its own start" with scenarios {
   with_decks(() => {
     input = """
