@@ -39,6 +39,9 @@ data Draw {
 Command is cli.Cli
 Draw is cli.Cli { out as "-o --out" }
 
+// A deck as it was read, and what it says.
+data Deck { bytes: List<u8>, curves: List<Curve> }
+
 table Failure | exit_code: u8 {
   overflow    | 1
   bad_input   | 2
@@ -51,11 +54,19 @@ fn stop(failure: Failure, message: Str) -> never fails Failure {
   fail failure
 }
 
-fn load(file: cli.FileOrDash) -> List<Curve> {
+fn load(file: cli.FileOrDash) -> Deck {
   bytes = io.reader_or_stdin(file.path()).read_all() catch e { stop(:bad_input, "dda: {e}") }
-  deck.parse(bytes.utf8_lossy()) catch e {
+  curves = deck.parse(bytes.utf8_lossy()) catch e {
     stop(:bad_input, "{file.text()}:{e.line}: {e.problem.message()}")
   }
+
+  Deck { bytes, curves }
+}
+
+// This goes by what the file holds, since a deck that came down a pipe has no name to compare.
+fn Deck.is_in(self, path: Path) -> Bool {
+  found = io.stat(path) else return false
+  found.kind is :file and found.size == @bytes.size and io.read(path) == @bytes
 }
 
 // Runs all of a deck's curves before anything is drawn, so that an overflow leaves no drawing.
@@ -93,22 +104,22 @@ fn run_deck(file: cli.FileOrDash, curves: [Curve]) -> List<Stroke> {
 }
 
 fn draw(file: cli.FileOrDash, out: Path?) {
-  curves = load(file)
-  if file.path() is some(input) and out is some(output) and io.is_same_file(input, output) {
+  loaded = load(file)
+  if out is some(output) and loaded.is_in(output) {
     stop(:bad_input, "dda: the drawing would replace the deck")
   }
 
-  strokes = run_deck(file, curves)
+  strokes = run_deck(file, loaded.curves)
   io.save_or_print(out, add => svg.write(strokes, add))
 }
 
 fn show(file: cli.FileOrDash) {
-  sketch = preview.render(run_deck(file, load(file)))
+  sketch = preview.render(run_deck(file, load(file).curves))
   io.with_stdout(add => add(sketch))
 }
 
 fn list(file: cli.FileOrDash) {
-  curves = load(file)
+  curves = load(file).curves
   io.with_stdout(add => for each in curves { add(listing.describe(each)) })
 }
 
