@@ -55,6 +55,11 @@ test "a curve can only hear its own integrators" {
   expect complaint("{before}curve d x=00 y=9B sweeps=1") == "3: this curve has no integrator 1B"
 }
 
+test "a comment ends at a bare CR, and hides no later curve" {
+  curves = parse("curve top x=7F y=00 sweeps=9 # first\rcurve side x=00 y=7F sweeps=9\r")
+  expect curves.map(each => "{each.line}: {each.name}") == ["1: top", "2: side"]
+}
+
 test "a mistake on a card is refused" {
   for text in ["curve", "curve x=01 y=02 sweeps=1", "curve <b> x=00 y=00 sweeps=1"] {
     expect parse(text) fails Mistake { line: 1, problem: :bad_name }
