@@ -159,6 +159,14 @@ test "a drawn deck is read as it was written" (seed: u32) {
   expect parse(deck.text).map(each => as_card(each)) == deck.cards
 }
 
+test "a deck says the same whichever line ends it's saved with" (seed: u32) {
+  var rng = random.new(seed)
+  deck = drawn.any_deck(edit rng)
+  for line_end in ["\n", "\r\n", "\r"] {
+    expect parse(deck.lines.join(line_end)).map(each => as_card(each)) == deck.cards
+  }
+}
+
 test "a damaged deck is read as it says, or refused at a line that's wrong" (seed: u32) {
   var rng = random.new(seed)
   for _ in 0..10 {

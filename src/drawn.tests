@@ -21,8 +21,8 @@ pub fn any_word(edit rng: random.Rng, number: Int, numbers: [Int]) -> u64 {
   bits * 0x100_0000 + u64(0x80_0000 * rng.below(2) + rng.below(1 << length))
 }
 
-// A deck's text, and the curves that it was written from.
-pub data Deck { text: Text = "", cards: List<Card> = [] }
+// A deck's text, its lines without their ends, and the curves that it was written from.
+pub data Deck { text: Text, lines: List<Text>, cards: List<Card> }
 
 // A deck with no mistakes, which is spelled in any of the ways that are allowed.
 pub fn any_deck(edit rng: random.Rng) -> Deck {
@@ -44,11 +44,13 @@ pub fn any_deck(edit rng: random.Rng) -> Deck {
 
   var text = one_of(edit rng, ["", "", "\u{feff}"])
   for line in lines {
-    text.add(line + one_of(edit rng, ["\n", "\n", "\r\n", " \n", "# x=00 closed\n"]))
+    // An empty line's LF would join the CR before it.
+    if line == "" and text.ends_with("\r") { text.add(" ") }
+    text.add(line + one_of(edit rng, ["\n", "\r\n", "\r", " \n", "# x=00 closed\n", "#\r"]))
   }
 
   if rng.below(2) == 0 { _ = text.pop() }
-  Deck { text, cards }
+  Deck { text, lines, cards }
 }
 
 fn any_card(edit rng: random.Rng, line: Int) -> Card {

@@ -20,7 +20,7 @@ pub data Reading { cards: List<Card> = [], faults: List<(Int, Fault)> = [] }
 
 pub fn read(text: Str) -> Reading {
   var reading = Reading {}, groups = List<List<(Int, List<Text>)>>()
-  for index, line in text.trim_prefix("\u{feff}").split('\n').list() {
+  for index, line in lines_of(text.trim_prefix("\u{feff}")) {
     parts = parts_of(line)
     if parts.is_empty() { continue }
     if parts[0] == "curve" { groups.push([]) }
@@ -71,15 +71,26 @@ fn Reading.add_curve(edit self, lines: [(Int, List<Text>)]) {
   }
 }
 
+fn lines_of(text: Str) -> List<Text> {
+  var lines: List<Text> = [""], previous = Char(' ')
+  for c in text.chars {
+    if c is not '\r' | '\n' {
+      lines[lines.size - 1].push_char(c)
+    } else if not (previous == '\r' and c == '\n') {
+      lines.push("")
+    }
+
+    previous = c
+  }
+
+  lines
+}
+
 fn parts_of(line: Str) -> List<Text> {
   var parts: List<Text> = [""]
   for c in line.chars {
     if c == '#' { break }
-    if c is ' ' | '\t' | '\r' | '\u{c}' {
-      parts.push("")
-    } else {
-      parts[parts.size - 1].push_char(c)
-    }
+    if c is ' ' | '\t' | '\u{c}' { parts.push("") } else { parts[parts.size - 1].push_char(c) }
   }
 
   parts.filter(part => part != "")
