@@ -22,7 +22,7 @@ SPEC.md is a brief, so the instruction word, the deck and the plotter are this p
 - A curve's name is ASCII letters, digits, `-` and `_`, and needn't be unique, since messages give its line too.
 - The panel's registers have 32 bits: `sweeps` is from 0 to 4,294,967,295, and each part of `at` is a signed 32-bit number. The paper has no edge.
 - Each part of `at` may have a `+` or a `-`, and `sweeps` has no sign. Hexadecimal digits may be in either case, but `curve` and the settings' names are in lower case.
-- A line ends with LF. A tab, a form feed or a CR counts as a space, and a byte order mark at the start of a deck is ignored.
+- A line ends with LF, CR LF or CR, in any mixture. A tab or a form feed counts as a space, and a byte order mark at the start of a deck is ignored.
 - A negative zero for Y is zero, and the source 80 is none.
 - An integrator gets at most one warning, and "never emitted a pulse" comes first.
 - A sweep in which both motors move counts as one pen step. A pen that never moves leaves a dot.

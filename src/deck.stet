@@ -66,8 +66,10 @@ pub fn parse(text: Str) -> List<Curve> fails Mistake {
     result.size > 0 and every each in result { each.network.is_fresh() }
   }
 
+  // `lines` doesn't split at a bare CR, so a comment would hide the lines after one.
+  with_line_feeds = text.replace("\r\n", "\n").replace("\r", "\n")
   var lines = List<Line>()
-  for at, line in text.lines() {
+  for at, line in with_line_feeds.lines() {
     parts = line.cut('#').0.words().list()
     if not parts.is_empty() { lines.push(Line { number: at + 1, parts }) }
   }
