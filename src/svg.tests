@@ -55,6 +55,36 @@ test "a path that's longer than the buffer loses nothing" {
   expect traced(written([stroke])) == stroke
 }
 
+// Reads a file back as one stroke, each of whose paths has to begin where the last one ended.
+fn joined(file: Str) -> Stroke {
+  paths = file.split_text("<path").list()[1..].map(path => traced("<path{path}"))
+  var whole = Stroke { start: paths[0].start }
+  for path in paths {
+    gap = whole.gap()
+    expect path.start == Point { x: whole.start.x + gap.x, y: whole.start.y + gap.y }
+    whole.steps.extend(path.steps)
+  }
+
+  whole
+}
+
+// libxml2 refuses an attribute of more than 10,000,000 bytes. A fifth of that keeps this quick.
+test "a stroke of any length is all there, in elements that a viewer will take" {
+  var rng = random.new(each(1, 2)), stroke = Stroke { start: Point { x: -7, y: 900 } }
+  longest_run = each(1, 12)
+  for _ in 0..each(0, 1, 1000, 300_000, 700_000) {
+    step = Step { x: i8(rng.between(-1, 1)), y: i8(rng.between(-1, 1)) }
+    for _ in 0..1 + rng.below(longest_run) { stroke.add(step) }
+  }
+
+  file = written([stroke])
+  longest_element = file.split('<').map(element => element.size).max() else 0
+  expect longest_element < 2_000_000
+
+  is_all_there = joined(file) == stroke  // A failure would otherwise print every step.
+  expect is_all_there
+}
+
 test "several strokes are all read back, in order, on a sheet that holds them" (seed: u32) {
   var rng = random.new(seed)
   strokes = drawn.any_strokes(edit rng)
