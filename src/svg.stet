@@ -1,11 +1,13 @@
 // Writes a drawing as SVG, at full size, with every pen step in it. One unit is one step, which is
 // a tenth of a millimetre. SVG's y grows downward, so every y is negated.
-import ./plotter { Step, Stroke }
+import ./plotter { Point, Step, Stroke }
 
 const margin = 50
 const pen_width = 3
 const moves_per_line = 16
-const buffer_size = 1 << 16
+
+// Viewers that use libxml2 refuse an attribute of more than 10 MB. A move is at most 24 bytes.
+const moves_per_path = 1 << 16
 
 // Passes the file to `add` a piece at a time, since it can be several times the strokes' size.
 pub fn write<E>(strokes: [Stroke], add: fn([u8]) fails E) {
@@ -20,32 +22,32 @@ pub fn write<E>(strokes: [Stroke], add: fn([u8]) fails E) {
     <g fill="none" stroke="black" stroke-width="{pen_width}" stroke-linecap="round" stroke-linejoin="round">
 
     """)
-  for stroke in strokes { write_path(stroke, add) }
+  for stroke in strokes { write_stroke(stroke, add) }
   add("</g>\n</svg>\n")
 }
 
 fn millimetres(steps: Int) -> Text { "{steps / 10}.{steps % 10}mm" }
 
-// Each run of equal steps is one move. The first move is always 0,0, so that a pen which never
-// moved still leaves its dot.
-fn write_path<E>(stroke: Stroke, add: fn([u8]) fails E) {
-  var buffer = copy "<path d=\"M{stroke.start.x},{-stroke.start.y} l0,0".bytes
-  var rest = stroke.steps[..], moves = 0
-  while rest.first() is some(step) {
-    count = rest.find_where(later => later != step) else rest.size
-    rest = rest[count..]
+// Each run of equal steps is one move, and a long stroke goes on in further paths. A path's first
+// move is always 0,0, so that a pen which never moved still leaves its dot.
+fn write_stroke<E>(stroke: Stroke, add: fn([u8]) fails E) {
+  var pen = stroke.start, rest = stroke.steps[..]
+  loop {
+    var path = copy "<path d=\"M{pen.x},{-pen.y} l0,0".bytes
+    for moves in 0..moves_per_path {
+      step = rest.first() else break
+      count = rest.find_where(later => later != step) else rest.size
+      rest = rest[count..]
+      pen = Point { x: pen.x + count * step.x, y: pen.y + count * step.y }
 
-    buffer.push(if moves % moves_per_line == 0 { '\n' } else { ' ' })
-    buffer.extend_number(count * step.x, 10)
-    buffer.push(',')
-    buffer.extend_number(-count * step.y, 10)
-    moves += 1
-    if buffer.size >= buffer_size {
-      add(buffer)
-      buffer.clear()
+      path.push(if moves % moves_per_line == 0 { '\n' } else { ' ' })
+      path.extend_number(count * step.x, 10)
+      path.push(',')
+      path.extend_number(-count * step.y, 10)
     }
-  }
 
-  buffer.extend("\"/>\n")
-  add(buffer)
+    path.extend("\"/>\n")
+    add(path)
+    if rest.is_empty() { return }
+  }
 }

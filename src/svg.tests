@@ -1,6 +1,5 @@
 import random
 import ./drawn
-import ./plotter { Point }
 
 fn written(strokes: [Stroke]) -> Text {
   var file = List<u8>()
@@ -49,10 +48,12 @@ test "every step can be read back from the file" (x: i32, y: i32, steps: List<St
   expect traced(written([stroke])) == stroke
 }
 
-test "a path that's longer than the buffer loses nothing" {
-  steps = List.filled_by(buffer_size, i => Step { x: 1, y: i8(i % 3 - 1) })
+test "a full path loses nothing, and one move more begins another" {
+  extra = each(0, 1)
+  steps = List.filled_by(moves_per_path + extra, i => Step { x: 1, y: i8(i % 3 - 1) })
   stroke = Stroke { start: Point { x: 0, y: 0 }, steps }
-  expect traced(written([stroke])) == stroke
+  file = written([stroke])
+  expect file.count("<path") == 1 + extra and joined(file) == stroke
 }
 
 // Reads a file back as one stroke, each of whose paths has to begin where the last one ended.
