@@ -127,6 +127,10 @@ fn main() -> u8 {
   // Whatever stops a command before its deck has been accepted is bad input.
   claim cli.read failed or deck.parse returned _ or result == 2
 
+  // It exits with 1 just after an overflow, and with 0 only if its output was written.
+  claim cli.read failed or (result == 1) == (curve.run failed)
+  claim cli.read failed or result != 0 or io.save_or_print returned _ or io.with_stdout returned _
+
   command = cli.read<Command>("dda") catch e { return cli.report(e) }
   {
     match command {
