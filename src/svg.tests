@@ -86,6 +86,16 @@ test "a stroke of any length is all there, in elements that a viewer will take" 
   expect is_all_there
 }
 
+// libxml2 reads 4,000 bytes at a time, and is only sure to let go of what it has read if a read
+// ends between elements. It gives up when it holds 10,000,000 bytes.
+test "a large file has wide gaps between elements, whether its strokes are long or many" {
+  (count, moves) = each((1, 1_000_000), (20, 50_000), (2000, 500), (100_000, 0))
+  steps = List.filled_by(moves, i => Step { x: 1, y: i8(i % 3 - 1) })
+  file = written(List.filled(count, Stroke { start: Point { x: 70_000, y: 70_000 }, steps }))
+  longest_stretch = file.split_text(">\n{" ".repeat(4000)}").map(part => part.size).max() else 0
+  expect longest_stretch < 3_000_000 < file.size
+}
+
 test "several strokes are all read back, in order, on a sheet that holds them" (seed: u32) {
   var rng = random.new(seed)
   strokes = drawn.any_strokes(edit rng)
