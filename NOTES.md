@@ -26,5 +26,5 @@ SPEC.md is a brief, so the instruction word, the deck and the plotter are this p
 - A negative zero for Y is zero, and the source 80 is none.
 - An integrator gets at most one warning, and "never emitted a pulse" comes first.
 - A sweep in which both motors move counts as one pen step. A pen that never moves leaves a dot.
-- In the SVG, a curve of more than 65,536 straight runs is several paths, end to end, since some viewers refuse one that's very long.
+- In the SVG, a curve of more than 65,536 straight runs is several paths, end to end, and there's a line of spaces after each megabyte or so. Some viewers refuse a large file otherwise.
 - `-o` refuses to replace a file that holds just the deck being drawn, byte for byte, however that deck was given. So it refuses an exact copy too. It replaces any other file, even another deck.

@@ -9,6 +9,11 @@ const moves_per_line = 16
 // Viewers that use libxml2 refuse an attribute of more than 10 MB. A move is at most 24 bytes.
 const moves_per_path = 1 << 16
 
+// They also refuse 10 MB of paths in a row, unless there's a gap that's wider than one of their
+// reads, which are 4,000 bytes.
+const bytes_between_gaps = 1 << 20
+const gap_width = 4096
+
 // Passes the file to `add` a piece at a time, since it can be several times the strokes' size.
 pub fn write<E>(strokes: [Stroke], add: fn([u8]) fails E) {
   ink = plotter.bounds(strokes)
@@ -22,7 +27,20 @@ pub fn write<E>(strokes: [Stroke], add: fn([u8]) fails E) {
     <g fill="none" stroke="black" stroke-width="{pen_width}" stroke-linecap="round" stroke-linejoin="round">
 
     """)
-  for stroke in strokes { write_stroke(stroke, add) }
+
+  var since_gap = 0
+  for stroke in strokes {
+    each_path(stroke, path => {
+      if since_gap >= bytes_between_gaps {
+        add("{" ".repeat(gap_width)}\n")
+        since_gap = 0
+      }
+
+      add(path)
+      since_gap += path.size
+    })
+  }
+
   add("</g>\n</svg>\n")
 }
 
@@ -30,7 +48,7 @@ fn millimetres(steps: Int) -> Text { "{steps / 10}.{steps % 10}mm" }
 
 // Each run of equal steps is one move, and a long stroke goes on in further paths. A path's first
 // move is always 0,0, so that a pen which never moved still leaves its dot.
-fn write_stroke<E>(stroke: Stroke, add: fn([u8]) fails E) {
+fn each_path<E>(stroke: Stroke, visit: fn([u8]) fails E) {
   var pen = stroke.start, rest = stroke.steps[..]
   loop {
     var path = copy "<path d=\"M{pen.x},{-pen.y} l0,0".bytes
@@ -47,7 +65,7 @@ fn write_stroke<E>(stroke: Stroke, add: fn([u8]) fails E) {
     }
 
     path.extend("\"/>\n")
-    add(path)
+    visit(path)
     if rest.is_empty() { return }
   }
 }
