@@ -7,6 +7,9 @@ SPEC.md is a brief, so the instruction word, the deck and the plotter are this p
 - **Which curves are closed?** Those that the deck says are. The miss is the distance from where the pen went down to where it was lifted, so a wrong number of sweeps adds to it.
 - **Is the partial drawing kept after an overflow?** No. Nothing is drawn, so that it can't be taken for a finished drawing or replace one.
 - **Does the pen wait a sweep too?** No. It steps at the end of the sweep that emitted the pulses, so that it doesn't lose the last sweep's.
+- **Should a drawing have a size limit?** It has none. A mistyped `sweeps` can take 8 GB for each curve, and if memory runs out, nothing is drawn. The alternative is to refuse a drawing past some number of pen steps.
+- **Should a short register be warned of overflow?** One of four bits or fewer never is, even if Y reaches its very limit, since 15 is below 31/32 of 16. The alternative is to warn whenever one more pulse would overflow.
+- **Should `-o` refuse to replace any deck?** It only protects the one that's being drawn. So `sed … part.dda | dda draw - -o part.dda` loses part.dda. The alternative is to refuse any file that reads as a deck.
 
 ## Rules that must always hold
 1. Nothing that's added to an integrator is lost or made up: its pulses and its remainder account for all of it, exactly.

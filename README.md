@@ -15,7 +15,7 @@ A deck named `-` is read from standard input, and without `-o` the SVG goes to s
     $ tmp/dda draw examples/circle.dda > tmp/circle.svg
     examples/circle.dda:3: rim: misses closing by 2.00 steps (x +2, y 0), after 5,183 pen steps
 
-It exits with 0 if it drew, even with warnings, 1 after an overflow, 2 for a bad deck or command line, and 3 if the output couldn't be written.
+It exits with 0 if it drew, even with warnings, 1 after an overflow, 2 for a bad deck or command line, and 3 if the output couldn't be written. Running out of memory is 102, and a closed pipe, as with `| head`, is 141.
 
 ## The machine
 An integrator has two registers, Y and R, of a length n. Y holds up to ±(2ⁿ − 1). R holds 0 to 2ⁿ − 1, and starts half full. In each *sweep*, every integrator:
@@ -68,14 +68,16 @@ src/equations.stet restates "The machine" as equations over time, with no remain
 - **Order.** A curve's instructions load as the very same machine in any order.
 - **Words.** A word is accepted exactly when its fields are in range, and decodes to what they say. A curve's words are accepted together exactly when their numbers differ, and they only name integrators that are among them. If not, the word that's blamed really has that fault.
 - **The command.** The SVG writer and the sketch are given each curve's stroke once, in the deck's order. No drawing is written until the whole deck has been accepted and its last curve has run, and none after an overflow.
+- **Exit codes.** Once the command line is accepted, it exits with 2 if the deck isn't, with 1 just after an overflow, and with 0 only if writing its output succeeded.
 - Decoding a word, wiring a network and running it can't panic, and a run always ends. It can still run out of memory (see "Speed and size").
 
-The proofs begin once a deck's text has been read into words and settings, and end at the strokes, the choice of warning, the overflow's details and the miss's x and y.
+The proofs begin once a deck's text has been read into each curve's words and settings, and end at the strokes, the choice of warning, the overflow's details and the miss's x and y.
 
 ## What's only tested
-- **Reading a deck's text,** including which line is blamed and that the pen's sources exist. It's compared with a plain reader on drawn decks, on damaged ones, and on a sample with each of its characters dropped or mistyped. Each has to be read as it says, or refused for a mistake that's really on that line.
-- **The messages and exit codes.** On drawn decks, all that `draw` prints is compared with a plain machine that shares no code with the program or the equations. That covers the wording, the miss's distance, and that every warning and miss is printed.
-- **The SVG and the sketch,** which are read back and compared with the pen's path.
+- **Reading a deck's text,** including that each curve gets all of its own words and settings, which line is blamed, and that the pen's sources exist. It's compared with a plain reader on drawn decks, on damaged ones, and on a sample with each of its characters dropped or mistyped. Each has to be read as it says, or refused for a mistake that's really on that line.
+- **The messages.** On drawn decks, all that `draw` prints is compared with a plain machine that shares no code with the program or the equations. That covers the wording, the miss's distance, and that every warning and miss is printed.
+- **The SVG and the sketch,** which are read back and compared with the pen's path. A large SVG is checked against the limits of libxml2, which many viewers use.
+- **That `-o` spares the deck,** whether it came by name, by a link or on standard input.
 - **The listing,** on one deck that was worked by hand.
 
 Sums of pen positions, for the miss and the outputs, are checked for overflow at run time.
