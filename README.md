@@ -75,7 +75,7 @@ The proofs begin once a deck's text has been read into each curve's words and se
 
 ## What's only tested
 - **Reading a deck's text,** including that each curve gets all of its own words and settings, which line is blamed, and that the pen's sources exist. It's compared with a plain reader on drawn decks, on damaged ones, and on a sample with each of its characters dropped or mistyped. Each has to be read as it says, or refused for a mistake that's really on that line.
-- **The messages.** On drawn decks, all that `draw` prints is compared with a plain machine that shares no code with the program or the equations. That covers the wording, the miss's distance, and that every warning and miss is printed.
+- **The messages.** On drawn decks, all that `draw` prints is compared with a plain machine that shares only the SVG writer with the program, and nothing with the equations. That covers the wording, the miss's distance, and that every warning and miss is printed.
 - **The SVG and the sketch,** which are read back and compared with the pen's path. A large SVG is checked against the limits of libxml2, which many viewers use.
 - **That `-o` spares the deck,** whether it came by name, by a link or on standard input.
 - **The listing,** on one deck that was worked by hand.
