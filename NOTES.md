@@ -1,15 +1,7 @@
 # Notes
 
 ## Open questions about the spec
-SPEC.md is a brief, so the instruction word, the deck and the plotter are this project's design. These readings of it could have gone another way.
-
-- **What is poor scaling?** We warn of a Y register that nearly overflows, of one that leaves most of its range unused, and of an integrator that never emits a pulse.
-- **Which curves are closed?** Those that the deck says are. The miss is the distance from where the pen went down to where it was lifted, so a wrong number of sweeps adds to it.
-- **Is the partial drawing kept after an overflow?** No. Nothing is drawn, so that it can't be taken for a finished drawing or replace one.
-- **Does the pen wait a sweep too?** No. It steps at the end of the sweep that emitted the pulses, so that it doesn't lose the last sweep's.
-- **Should a drawing have a size limit?** It has none. A mistyped `sweeps` can take 8 GB for each curve, and if memory runs out, nothing is drawn. The alternative is to refuse a drawing past some number of pen steps.
-- **Should a short register be warned of overflow?** One of four bits or fewer never is, even if Y reaches its very limit, since 15 is below 31/32 of 16. The alternative is to warn whenever one more pulse would overflow.
-- **Should `-o` refuse to replace any deck?** It only protects the one that's being drawn. So `sed … part.dda | dda draw - -o part.dda` loses part.dda. The alternative is to refuse any file that reads as a deck.
+None.
 
 ## Rules that must always hold
 1. Nothing that's added to an integrator is lost or made up: its pulses and its remainder account for all of it, exactly.
@@ -18,16 +10,22 @@ SPEC.md is a brief, so the instruction word, the deck and the plotter are this p
 4. A value that outgrows its register stops the run and names the integrator. It never wraps or sticks, and a value that fits never stops the run.
 5. The pen takes one step for each pulse of its two streams, so the drawing and the reported miss are what the machine really did.
 6. A word means just what its fields say. A deck with a mistake is refused, with its line, and nothing is drawn.
+7. Every accepted piece of an outline ends exactly on its `to` and never overflows, so errors never add up. The pen stays within 1 step of a line, and a level, upright or 45° line has every step alike. On an arc it goes round the stated way, within 2 steps of the band between the distances of the arc's ends from its centre.
+8. The integrators draw every step of an outline: the deck that `wire` prints takes the pen through the same points, in the same order.
+9. A deck that was accepted before there were outlines gives the same drawing, listing, messages and exit code.
 
 ## Other rules
+- The miss is the distance from where the pen went down to where it was lifted, so a wrong number of sweeps adds to it.
+- A drawing has no size limit. If memory runs out, nothing is drawn.
+- A register of four bits or fewer never gets "nearly overflowed", since 15 is below 31/32 of 16.
 - If several integrators overflow in one sweep, the one with the lowest number is named. Later curves aren't run, and the warnings and misses of earlier ones are still reported.
 - The whole deck is checked before any curve runs, and one mistake is reported. It's a mistake to use a number twice in a curve, or to name an integrator that the curve doesn't have.
-- A curve's name is ASCII letters, digits, `-` and `_`, and needn't be unique, since messages give its line too.
-- The panel's registers have 32 bits: `sweeps` is from 0 to 4,294,967,295, and each part of `at` is a signed 32-bit number. The paper has no edge.
-- Each part of `at` may have a `+` or a `-`, and `sweeps` has no sign. Hexadecimal digits may be in either case, but `curve` and the settings' names are in lower case.
+- A curve's or an outline's name is ASCII letters, digits, `-` and `_`, and needn't be unique, since messages give its line too.
+- The panel's registers have 32 bits: `sweeps` is from 0 to 4,294,967,295, and each part of `at`, `to` and `around` is a signed 32-bit number. The paper has no edge, so a curve or an arc may swing out past those numbers.
+- Each part of a place may have a `+` or a `-`, and `sweeps` has no sign. Hexadecimal digits may be in either case, but `curve`, `outline`, `line`, `arc` and the settings' names are in lower case.
 - A line ends with LF, CR LF or CR, in any mixture. A tab or a form feed counts as a space, and a byte order mark at the start of a deck is ignored.
 - A negative zero for Y is zero, and the source 80 is none.
 - An integrator gets at most one warning, and "never emitted a pulse" comes first.
 - A sweep in which both motors move counts as one pen step. A pen that never moves leaves a dot.
-- In the SVG, a curve of more than 65,536 straight runs is several paths, end to end, and there's a line of spaces after each megabyte or so. Some viewers refuse a large file otherwise.
-- `-o` refuses to replace a file that holds just the deck being drawn, byte for byte, however that deck was given. So it refuses an exact copy too. It replaces any other file, even another deck.
+- In the SVG, a stroke of more than 65,536 straight runs is several paths, end to end, and there's a line of spaces after each megabyte or so. Some viewers refuse a large file otherwise.
+- `-o` refuses to replace a file that holds just the deck being drawn, byte for byte, however that deck was given. So it refuses an exact copy too. It replaces any other file, even another deck, so `sed … part.dda | dda draw - -o part.dda` loses part.dda.
