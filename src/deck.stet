@@ -55,6 +55,15 @@ pub fn Problem.message(self) -> Text {
   }
 }
 
+// Writes a curve's card and its words, as `parse` would read them back.
+pub fn Curve.spell(self) -> Text {
+  Panel { x, y, start, sweeps } = @panel
+  var text = "curve {@name} x={word.label(x)} y={word.label(y)} at={start.x},{start.y}"
+  text.add(" sweeps={sweeps}{if @is_closed { " closed" } else { "" }}\n")
+  for integrator in @network.integrators { text.add("{word.spell(integrator.instruction)}\n") }
+  text
+}
+
 // A line that has more than a comment, split at its spaces.
 data Line { number: Int, parts: List<Str> }
 

@@ -159,6 +159,15 @@ test "a drawn deck is read as it was written" (seed: u32) {
   expect parse(deck.text).map(each => as_card(each)) == deck.cards
 }
 
+test "a curve that's spelled out again says what it did" (seed: u32) {
+  var rng = random.new(seed)
+  deck = drawn.any_deck(edit rng)
+  for i, each in parse(deck.text) {
+    reading = plain_reader.read(each.spell())
+    expect reading.faults == [] and reading.cards == [Card { ..deck.cards[i], line: 1 }]
+  }
+}
+
 test "a deck says the same whichever line ends it's saved with" (seed: u32) {
   var rng = random.new(seed)
   deck = drawn.any_deck(edit rng)

@@ -31,6 +31,7 @@ type Command =
   | draw(deck: cli.FileOrDash, Draw)  // run a deck, and write its drawing as SVG
   | show(deck: cli.FileOrDash)        // run a deck, and sketch its drawing in the terminal
   | list(deck: cli.FileOrDash)        // decode a deck's words, without running them
+  | wire(deck: cli.FileOrDash)        // print an equivalent deck of only curves and words
 
 data Draw {
   out: cli.File?,  // where to write, in place of standard output
@@ -123,6 +124,11 @@ fn list(file: cli.FileOrDash) {
   io.with_stdout(add => for each in curves { add(listing.describe(each)) })
 }
 
+fn wire(file: cli.FileOrDash) {
+  curves = load(file).curves
+  io.with_stdout(add => for each in curves { add(each.spell()) })
+}
+
 fn main() -> u8 {
   // Whatever stops a command before its deck has been accepted is bad input.
   claim cli.read failed or deck.parse returned _ or result == 2
@@ -137,6 +143,7 @@ fn main() -> u8 {
       :draw(file, options) => draw(file, options.out?.path())
       :show(file) => show(file)
       :list(file) => list(file)
+      :wire(file) => wire(file)
     }
   } catch e {
     return match e {

@@ -121,6 +121,29 @@ test "list decodes the words, even of a deck that would overflow" with scenarios
   })
 }
 
+test "wire prints a hand-wired curve in one spelling, without running it" with scenarios {
+  with_decks(() => {
+    input = """
+      # two curves
+      curve rim closed sweeps=6434 y=02 at=+800,0 x=01
+      020a7f0100000320
+      01 0a 7f 82 00 000000  # holds -y
+
+      curve ramp x=0b y=ff sweeps=100
+      0B 03 7F 7F 00 800002
+      """
+    stdout = """
+      curve rim x=01 y=02 at=800,0 sweeps=6434 closed
+      01 0A 7F 82 00 000000
+      02 0A 7F 01 00 000320
+      curve ramp x=0B y=FF at=0,0 sweeps=100
+      0B 03 7F 7F 00 800002
+
+      """
+    expect run_command("wire -", input: input) == CommandResult { stdout }
+  })
+}
+
 test "show sketches the drawing, unless the run overflows" with scenarios {
   with_decks(() => {
     expect run_command("show slope") == CommandResult { stdout: "⠔⠊⠁\n" }
@@ -198,7 +221,7 @@ test "any deck gets the plain machine's drawing, warnings, miss and overflow" (s
 
 test "a mistake in a later curve is found before an earlier one runs" with scenarios {
   with_decks(() => {
-    command = each("draw -", "draw - -o old.svg", "show -", "list -")
+    command = each("draw -", "draw - -o old.svg", "show -", "list -", "wire -")
     stderr = "-:4: expected a curve's card, or a word of 16 hexadecimal digits\n"
     expect run_command(command, input: "{runaway}curve c x=00 y=00 sweeps=1\n01 02\n")
       == CommandResult { exit_code: 2, stderr }

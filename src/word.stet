@@ -66,6 +66,14 @@ pub fn decode(word: u64) -> Instruction fails BadWord {
   }
 }
 
+// Writes a word as a deck has it, with a space between its fields.
+pub fn spell(instruction: Instruction) -> Text {
+  Instruction { number, length, dx, dy, y } = instruction
+  y_field = if y < 0 { negative_y - y } else { y }
+  "{label(number)} {label(length)} {label(dx)} {label(dy[0])} {label(dy[1])} "
+    + y_field.hex(6).upper_ascii()
+}
+
 // The number that `width` bits of a word spell, counting up from bit `lowest`.
 spec fn field(word: u64, lowest: Int, width: Int) -> Int {
   Int(word) / (1 << lowest) % (1 << width)
@@ -74,5 +82,5 @@ spec fn field(word: u64, lowest: Int, width: Int) -> Int {
 // Returns the integrator whose pulses a source carries, or none for the clock and for no source.
 pub fn emitter(source: Source) -> Number? { Number.of(source & ~reversed) }
 
-// Numbers are always shown as the deck spells them, in hexadecimal.
-pub fn label(number: Number) -> Text { Int(number).hex(2).upper_ascii() }
+// Numbers and sources are always shown as the deck spells them, in hexadecimal.
+pub fn label(byte: u8) -> Text { Int(byte).hex(2).upper_ascii() }
