@@ -7,6 +7,14 @@ import ./word { Instruction, Source }
 // The settings of the machine's panel for one curve.
 pub data Panel { x: Source, y: Source, start: Point, sweeps: u32 }
 
+// The machine, as the program has wired it for one run.
+pub data Setup { panel: Panel, network: Network }
+
+pub fn Setup.new(panel: Panel, program: [Instruction]) -> Setup {
+  network = Network.new(program) catch _ { panic("the program's own wiring is sound") }
+  Setup { panel, network }
+}
+
 // `network` has the registers as the last sweep left them.
 pub data Plot { stroke: Stroke, network: Network }
 

@@ -1,0 +1,40 @@
+// Wires the machine to draw a straight line. The clock drives the motor that has further to go,
+// and an integrator that holds the slope drives the other.
+import ./curve { Panel, Setup }
+import ./plotter { Point }
+import ./word { Instruction, Source, clock, max_length, no_source, reversed }
+
+// The furthest that a line may go, in x or in y.
+pub const max_travel = 1_000_000
+
+const slope = 0x01
+
+// A line takes one sweep for each of its steps.
+pub fn step_count(from: Point, to: Point) -> Int {
+  max((to.x - from.x).abs(), (to.y - from.y).abs())
+}
+
+pub fn wire(from: Point, to: Point) -> Setup {
+  require step_count(from, to) <= max_travel
+
+  (across, up) = (to.x - from.x, to.y - from.y)
+  (rise, steps) = (min(across.abs(), up.abs()), step_count(from, to))
+  panel = Panel { x: drive(across, steps), y: drive(up, steps), start: from, sweeps: u32(steps) }
+  if 0 < rise < steps { Setup.new(panel, [ratio(rise, steps)]) } else { Setup.new(panel, []) }
+}
+
+// The source for a motor that has to go `travel` in a line of so many steps.
+fn drive(travel: Int, steps: Int) -> Source {
+  if travel == 0 { return no_source }
+  stream: Source = if travel.abs() == steps { clock } else { slope }
+  if travel < 0 { stream + reversed } else { stream }
+}
+
+// Emits `rise` pulses in `steps` sweeps. In the longest register, rounding Y costs less than a
+// sixteenth of a pulse over the longest line, so the count comes out exact.
+fn ratio(rise: Int, steps: Int) -> Instruction {
+  require 0 < rise < steps <= max_travel
+
+  y = (rise * word.capacity(max_length) + steps / 2) / steps
+  Instruction { number: slope, length: max_length, dx: clock, dy: [no_source, no_source], y }
+}
