@@ -1,5 +1,7 @@
-// Draws words, decks and strokes at random, for tests to share.
+// Draws words, arcs, decks and strokes at random, for tests to share.
+import math { tau }
 import random
+import ./arc { Arc }
 import ./plain_reader { Card }
 import ./plotter { Point, Step, Stroke }
 
@@ -19,6 +21,24 @@ pub fn any_word(edit rng: random.Rng, number: Int, numbers: [Int]) -> u64 {
   var bits = u64(number * 256 + length)
   for _ in 0..3 { bits = bits * 256 + any_source(edit rng, numbers) }
   bits * 0x100_0000 + u64(0x80_0000 * rng.below(2) + rng.below(1 << length))
+}
+
+// An arc that starts at `from`. Many are full turns or slivers, or close to those.
+pub fn any_arc(edit rng: random.Rng, from: Point, reach: Int) -> Arc {
+  loop {
+    (x, y) = (rng.between(-reach, reach), rng.between(-reach, reach))
+    around = Point { x: from.x - x, y: from.y - y }
+    radius = F64(x).hypot(F64(y))
+    bearing = F64(y).atan2(F64(x)) + if rng.below(3) == 0 { 0.0 } else { tau * rng.float() }
+    distance = radius + 6.0 * rng.float() - 3.0
+    [right, up] = [bearing.cos(), bearing.sin()].filter_map(
+      part => (part * distance).round().to_int()
+    ) else continue
+    to = Point { x: around.x + right, y: around.y + up }
+    if from != around and to != around and (F64(right).hypot(F64(up)) - radius).abs() <= 3.0 {
+      return Arc { from, to, around, is_clockwise: rng.below(2) == 0 }
+    }
+  }
 }
 
 // A deck's text, its lines without their ends, and the curves that it was written from.

@@ -1,0 +1,70 @@
+import random
+import ./drawn
+import ./plotter { Stroke }
+import ./ruler
+
+const origin = Point { x: 0, y: 0 }
+
+fn around_origin(from: (Int, Int), to: (Int, Int), is_clockwise: Bool = false) -> Arc {
+  Arc {
+    from: Point { x: from.0, y: from.1 },
+    to: Point { x: to.0, y: to.1 },
+    around: origin,
+    is_clockwise,
+  }
+}
+
+// Runs an arc's curves, and says what's wrong with their path, if anything is.
+fn fault(arc: Arc) -> Text? {
+  var whole = Stroke { start: arc.from }
+  for setup in arc.wire() {
+    pen = Point { x: arc.from.x + whole.gap().x, y: arc.from.y + whole.gap().y }
+    if setup.panel.start != pen { return "{arc}: the pen jumps from {pen}" }
+    whole.steps.extend(curve.run(setup.panel, setup.network).stroke.steps)
+  }
+
+  ruler.arc_fault(whole, arc).map(why => "{arc}: {why}")
+}
+
+test "an arc's two distances may differ by 3, and not by a hair more" {
+  for (near, far) in [((100, 0), (0, 103)), ((1, 0), (4, 0)), ((999_997, 0), (600_000, 800_000))] {
+    expect around_origin(near, far).flaw() is none and around_origin(far, near).flaw() is none
+  }
+
+  for (near, far) in [((100, 0), (1, 103)), ((1, 0), (4, 1)), ((999_990, 0), (999_993, 1))] {
+    expect around_origin(near, far).flaw() is some(:uneven(_))
+    expect around_origin(far, near).flaw() is some(:uneven(_))
+  }
+
+  // These differ by 3 less a millionth of a millionth or so.
+  expect around_origin((999_990, 1), (999_993, 1)).flaw() is none
+}
+
+test "only an arc's start has to be within a million steps, and neither end may be on the centre" {
+  expect around_origin((600_000, 800_000), (1_000_003, 0)).flaw() is none
+  expect around_origin((1_000_000, 1), (1_000_000, 0)).flaw() == :too_large
+  expect around_origin((0, 0), (1, 0)).flaw() == :on_centre
+  expect around_origin((1, 0), (0, 0)).flaw() == :on_centre
+}
+
+test "every small arc is true" {
+  from = (each(-4..=4), each(-4..=4))
+  for x in -9..=9 {
+    for y in -9..=9 {
+      arc = around_origin(from, (x, y), is_clockwise: from.0 < 0)
+      if arc.flaw() is none { expect fault(arc) == none }
+    }
+  }
+}
+
+test "any arc is true" (seed: u32) {
+  var rng = random.new(seed)
+  for reach in [10, 100, 1000] {
+    expect fault(drawn.any_arc(edit rng, Point { x: 70, y: -9 }, reach)) == none
+  }
+}
+
+test "a sliver of the largest circle isn't taken for a full turn" {
+  expect fault(around_origin((999_999, 1), (999_998, 1))) == none
+  expect fault(around_origin((707_106, 707_105), (707_107, 707_106))) == none
+}
