@@ -1,6 +1,6 @@
 // Wires the machine to draw an arc. A circle takes the pen round to the direction of the arc's end,
 // and then a line of a few steps makes up any difference.
-import ./circle { max_radius, x_motor, y_motor }
+import ./circle { Turn, max_radius, x_motor, y_motor }
 import ./curve { Panel, Setup }
 import ./line
 import ./plotter { Point }
@@ -54,13 +54,41 @@ fn Arc.place(self, offset: Point) -> Point {
 pub fn Arc.wire(self) -> List<Setup> {
   require @flaw() is none
 
-  turn = circle.turn(@offset(@from), @offset(@to))
+  turn = @plan() else return [line.wire(@from, @to)]
+  (start, stop) = (@place(turn.start), @place(turn.stop))
   y: Source = if @is_clockwise { y_motor + reversed } else { y_motor }
-  panel = Panel { x: x_motor, y, start: @from, sweeps: turn.sweeps }
-  stop = @place(turn.stop)
 
   var setups = List<Setup>()
-  setups.push(Setup.new(panel, turn.program))
+  if start != @from { setups.push(line.wire(@from, start)) }
+  setups.push(Setup.new(Panel { x: x_motor, y, start, sweeps: turn.sweeps }, turn.program))
   if stop != @to { setups.push(line.wire(stop, @to)) }
   setups
+}
+
+// Returns none for a sliver, where a single step would pass the end.
+//
+// The last line needs a card, so the circle has to stop at a place that `at` can hold. If it
+// doesn't, this tries smaller ones, since any place between the centre and `to` will do.
+fn Arc.plan(self) -> Turn? {
+  (from, to) = (@offset(@from), @offset(@to))
+  var start = from
+  loop {
+    turn = circle.turn(start, to)
+    if turn.stop == start and circle.cross(start, to) > 0 { return none }
+
+    stop = @place(turn.stop)
+    if i32.of(stop.x) is not none and i32.of(stop.y) is not none { return turn }
+
+    start = step_inward(start, from)
+    if circle.reaches(from, start, to) { return none }
+  }
+}
+
+// One step towards the centre, as close to the direction of `from` as it can be without falling
+// behind it.
+fn step_inward(pen: Point, from: Point) -> Point {
+  [Point { x: pen.x - pen.x.sign(), y: pen.y }, Point { x: pen.x, y: pen.y - pen.y.sign() }]
+      .filter(next => next != pen and circle.cross(from, next) >= 0)
+      .min_by(next => circle.cross(from, next))
+    else panic("one of the two steps doesn't fall behind")
 }

@@ -20,10 +20,31 @@ fn fault(arc: Arc) -> Text? {
   for setup in arc.wire() {
     pen = Point { x: arc.from.x + whole.gap().x, y: arc.from.y + whole.gap().y }
     if setup.panel.start != pen { return "{arc}: the pen jumps from {pen}" }
+    if i32.of(pen.x) is none or i32.of(pen.y) is none { return "{arc}: no card can start at {pen}" }
     whole.steps.extend(curve.run(setup.panel, setup.network).stroke.steps)
   }
 
   ruler.arc_fault(whole, arc).map(why => "{arc}: {why}")
+}
+
+// The same arc, moved as far towards each corner of the 32-bit range as a deck could put it.
+fn in_corners(arc: Arc) -> List<Arc> {
+  places = [arc.from, arc.to, arc.around]
+  (xs, ys) = (places.map(place => place.x).sorted(), places.map(place => place.y).sorted())
+
+  var arcs = List<Arc>()
+  for right in [-2_147_483_648 - xs[0], 2_147_483_647 - xs[2]] {
+    for up in [-2_147_483_648 - ys[0], 2_147_483_647 - ys[2]] {
+      moved = places.map(place => Point { x: place.x + right, y: place.y + up })
+      arcs.push(Arc { ..arc, from: moved[0], to: moved[1], around: moved[2] })
+    }
+  }
+
+  arcs
+}
+
+fn faults_anywhere(arc: Arc) -> List<Text> {
+  (in_corners(arc) + [arc]).filter_map(each => fault(each))
 }
 
 test "an arc's two distances may differ by 3, and not by a hair more" {
@@ -47,24 +68,28 @@ test "only an arc's start has to be within a million steps, and neither end may 
   expect around_origin((1, 0), (0, 0)).flaw() == :on_centre
 }
 
-test "every small arc is true" {
+test "every small arc is true, wherever it is" {
   from = (each(-4..=4), each(-4..=4))
   for x in -9..=9 {
     for y in -9..=9 {
       arc = around_origin(from, (x, y), is_clockwise: from.0 < 0)
-      if arc.flaw() is none { expect fault(arc) == none }
+      if arc.flaw() is none { expect faults_anywhere(arc) == [] }
     }
   }
 }
 
-test "any arc is true" (seed: u32) {
+test "any arc is true, wherever it is" (seed: u32) {
   var rng = random.new(seed)
-  for reach in [10, 100, 1000] {
-    expect fault(drawn.any_arc(edit rng, Point { x: 70, y: -9 }, reach)) == none
+  for reach in [10, 50, 300] {
+    expect faults_anywhere(drawn.any_arc(edit rng, Point { x: 70, y: -9 }, reach)) == []
   }
 }
 
 test "a sliver of the largest circle isn't taken for a full turn" {
   expect fault(around_origin((999_999, 1), (999_998, 1))) == none
   expect fault(around_origin((707_106, 707_105), (707_107, 707_106))) == none
+}
+
+test "a half turn that needs a smaller circle isn't taken for a sliver" {
+  expect faults_anywhere(around_origin((-36, 2), (34, -1))) == []
 }

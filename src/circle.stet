@@ -9,8 +9,8 @@ pub const max_radius = 1_000_000
 pub const x_motor = 0x01
 pub const y_motor = 0x02
 
-// After `sweeps`, the program has brought the pen to `stop`.
-pub data Turn { program: [Instruction; 2], sweeps: u32, stop: Point }
+// After `sweeps`, the program has brought the pen from `start` to `stop`.
+pub data Turn { program: [Instruction; 2], sweeps: u32, start: Point, stop: Point }
 
 // Positive if `b` is ahead of `a` by less than half a turn, and 0 if they're in line with the
 // centre.
@@ -36,8 +36,8 @@ pub fn turn(start: Point, end: Point) -> Turn {
     next = Point { x: sum.x >> length, y: sum.y >> length }
     if reaches(pen, next, end) {
       program = integrators(start, length)
-      if cross(next, end) < 0 { return Turn { program, sweeps, stop: pen } }
-      return Turn { program, sweeps: sweeps + 1, stop: next }
+      if cross(next, end) < 0 { return Turn { program, sweeps, start, stop: pen } }
+      return Turn { program, sweeps: sweeps + 1, start, stop: next }
     }
 
     pen = next
