@@ -60,7 +60,7 @@ test "a run stops in the sweep where a value outgrows its register, and not befo
 }
 
 test "the example spiral stays near the true curve, for all of its eight turns" {
-  [spiral] = deck.parse(spiral_deck) else panic("expected one curve")
+  [:curve(spiral)] = deck.parse(spiral_deck) else panic("expected one curve")
   var angle = 0.0
   run(spiral.panel, spiral.network).stroke.each_point(pen => {
     bearing = F64(pen.y).atan2(F64(pen.x))

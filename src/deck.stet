@@ -4,10 +4,17 @@
 //   curve rim x=01 y=02 at=800,0 sweeps=6434 closed   # a comment
 //   01 0A 7F 82 00 000000
 //   02 0A 7F 01 00 000320
+//
+// Each outline is a card, and then its pieces:
+//
+//   outline dome at=-400,0 closed
+//   line to=400,0
+//   arc to=-400,0 around=0,0 ccw
 must only panic explicitly
 
-import ./curve { Panel }
+import ./curve { Panel, Setup }
 import ./network { Network, WiringFault }
+import ./outline { BadPiece, Outline }
 import ./plotter { Point }
 import ./word { BadWord, Instruction, Source }
 
@@ -17,6 +24,12 @@ const name_characters = ascii_set_where(c => c is 'a'..='z' | 'A'..='Z' | '0'..=
 // `line` is where its card is. A closed curve is one that's meant to end where it began.
 pub data Curve { name: Text, line: Int, is_closed: Bool, panel: Panel, network: Network }
 
+// An outline, with the rest of what its card says.
+pub data NamedOutline { name: Text, line: Int, is_closed: Bool, outline: Outline }
+
+// A card and all that follows it, which is drawn as one stroke.
+pub type Figure = curve(Curve) | outline(NamedOutline)
+
 pub data Mistake { line: Int, problem: Problem }
 
 pub type Problem =
@@ -25,11 +38,25 @@ pub type Problem =
   | not_a_word
   | bad_word(BadWord)
   | miswired(WiringFault)
-  | bad_name
-  | unknown_setting(Text)
-  | missing_setting(Setting)
-  | repeated_setting(Setting)
+  | piece_outside_outline
+  | word_in_outline
+  | not_a_piece
+  | no_pieces
+  | no_single_direction
+  | bad_piece(BadPiece)
+  | bad_name(Keyword)
+  | unknown_setting(Keyword, Text)
+  | missing_setting(Keyword, Setting)
+  | repeated_setting(Keyword, Setting)
   | bad_setting(Setting)
+
+// What begins a card or a piece, and what messages call it.
+pub table Keyword | any_one: Str        | this_one: Str {
+  curve           | "a card"            | "the card"
+  outline         | "an outline's card" | "the card"
+  line            | "a line"            | "the line"
+  arc             | "an arc"            | "the arc"
+}
 
 pub table Setting | usage: Str {
   x               | "x=SOURCE, with two hexadecimal digits"
@@ -37,6 +64,21 @@ pub table Setting | usage: Str {
   at              | "at=X,Y, with whole numbers that fit in 32 bits"
   sweeps          | "sweeps=COUNT, with a count from 0 to 4294967295"
   closed          | "closed, with no value"
+  to              | "to=X,Y, with whole numbers that fit in 32 bits"
+  around          | "around=X,Y, with whole numbers that fit in 32 bits"
+  cw              | "cw, with no value"
+  ccw             | "ccw, with no value"
+}
+
+type Need = required | optional | unknown
+
+table need(keyword: Keyword, setting: Setting) -> Need {
+  :curve             | :x or :y or :sweeps => :required
+  :curve or :outline | :at or :closed      => :optional
+  :line or :arc      | :to                 => :required
+  :arc               | :around             => :required
+  :arc               | :cw or :ccw         => :optional
+  _                  | _                   => :unknown
 }
 
 pub fn Problem.message(self) -> Text {
@@ -47,11 +89,36 @@ pub fn Problem.message(self) -> Text {
     :bad_word(reason) => reason.message
     :miswired(:repeated(number)) => "this curve already has an integrator {word.label(number)}"
     :miswired(:missing(number)) => "this curve has no integrator {word.label(number)}"
-    :bad_name => "expected the curve's name, made of letters, digits, - and _"
-    :unknown_setting(name) => "a card has no setting \"{name}\""
-    :missing_setting(setting) => "the card needs {setting.usage}"
-    :repeated_setting(setting) => "the card sets {setting.name} twice"
+    :piece_outside_outline => "a line or an arc must be in an outline"
+    :word_in_outline => "an instruction word can't be in an outline"
+    :not_a_piece => "expected a line, an arc or the next card"
+    :no_pieces => "the outline has no lines or arcs"
+    :no_single_direction => "the arc needs cw or ccw, and not both"
+    :bad_piece(reason) => reason.message()
+    :bad_name(keyword) => "expected the {keyword.name}'s name, made of letters, digits, - and _"
+    :unknown_setting(keyword, name) => "{keyword.any_one} has no setting \"{name}\""
+    :missing_setting(keyword, setting) => "{keyword.this_one} needs {setting.usage}"
+    :repeated_setting(keyword, setting) => "{keyword.this_one} sets {setting.name} twice"
     :bad_setting(setting) => "expected {setting.usage}"
+  }
+}
+
+// Calls `visit` with each of the curves that draw a figure, in order.
+pub fn Figure.each_curve<E>(self, visit: fn(Curve) fails E) {
+  match self {
+    :curve(curve) => visit(curve)
+    :outline(named) => for at, piece in named.outline.pieces {
+      for setup in piece.wire() {
+        Setup { panel, network } = setup
+        visit(Curve {
+          name: "{named.name}-{at + 1}",
+          line: named.line,
+          is_closed: false,
+          panel,
+          network,
+        })
+      }
+    }
   }
 }
 
@@ -67,12 +134,16 @@ pub fn Curve.spell(self) -> Text {
 // A line that has more than a comment, split at its spaces.
 data Line { number: Int, parts: List<Str> }
 
-fn Line.is_card(self) -> Bool { @parts.first() is some("curve") }
+fn Line.keyword(self) -> Keyword? { Keyword.from_name(try @parts.first()) }
+fn Line.is_card(self) -> Bool { @keyword() is some(:curve | :outline) }
+fn Line.is_piece(self) -> Bool { @keyword() is some(:line | :arc) }
 fn Line.mistake(self, take problem: Problem) -> Mistake { Mistake { line: @number, problem } }
 
-pub fn parse(text: Str) -> List<Curve> fails Mistake {
+pub fn parse(text: Str) -> List<Figure> fails Mistake {
   claim if succeeds {
-    result.size > 0 and every each in result { each.network.is_fresh() }
+    result.size > 0 and every each in result {
+      if each is :curve(wired) { wired.network.is_fresh() }
+    }
   }
 
   // `lines` doesn't split at a bare CR, so a comment would hide the lines after one.
@@ -89,20 +160,24 @@ pub fn parse(text: Str) -> List<Curve> fails Mistake {
     fail first.mistake(:word_before_card)
   }
 
-  var curves = List<Curve>(), rest = lines[..]
+  var figures = List<Figure>(), rest = lines[..]
   while rest.first() is some(card) {
     end = 1 + (rest[1..].find_where(line => line.is_card()) else rest.size - 1)
-    curves.push(parse_curve(card, rest[1..end]))
+    if card.keyword() is some(:curve) {
+      figures.push(:curve(parse_curve(card, rest[1..end])))
+    } else {
+      figures.push(:outline(parse_outline(card, rest[1..end])))
+    }
+
     rest = rest[end..]
   }
 
-  curves
+  figures
 }
 
 fn parse_curve(card: Line, words: [Line]) -> Curve fails Mistake {
-  name = card.parts.get(1) else fail card.mistake(:bad_name)
-  if not name.bytes.all(c => name_characters.has(c)) { fail card.mistake(:bad_name) }
-  (panel, is_closed) = parse_settings(card.parts[2..]) catch problem { fail card.mistake(problem) }
+  (name, given) = parse_card(:curve, card) catch problem { fail card.mistake(problem) }
+  panel = Panel { x: given.x, y: given.y, start: given.at, sweeps: given.sweeps }
 
   instructions = words.map(line => parse_instruction(line))
   wired = Network.new(instructions) catch e { fail words[e.at].mistake(:miswired(e.fault)) }
@@ -112,33 +187,87 @@ fn parse_curve(card: Line, words: [Line]) -> Curve fails Mistake {
     }
   }
 
-  Curve { name, line: card.number, is_closed, panel, network: wired }
+  Curve { name, line: card.number, is_closed: given.has(:closed), panel, network: wired }
 }
 
-// Returns the panel, and whether the curve is closed.
-fn parse_settings(parts: [Str]) -> (Panel, Bool) fails Problem {
-  var panel = Panel { x: 0, y: 0, start: Point { x: 0, y: 0 }, sweeps: 0 }, seen = List<Setting>()
-  for part in parts {
-    (name, given) = part.cut('=')
-    setting = Setting.from_name(name) else fail :unknown_setting(name)
-    if seen.has(setting) { fail :repeated_setting(setting) }
-    seen.push(setting)
+fn parse_outline(card: Line, pieces: [Line]) -> NamedOutline fails Mistake {
+  (name, given) = parse_card(:outline, card) catch problem { fail card.mistake(problem) }
+  if pieces.is_empty() { fail card.mistake(:no_pieces) }
 
-    match (setting, given) {
-      (:x, some(value)) => panel.x = parse_source(value) else fail :bad_setting(setting)
-      (:y, some(value)) => panel.y = parse_source(value) else fail :bad_setting(setting)
-      (:at, some(value)) => panel.start = parse_point(value) else fail :bad_setting(setting)
-      (:sweeps, some(value)) => panel.sweeps = parse_count(value) else fail :bad_setting(setting)
-      (:closed, none) => {}
+  var outline = Outline.new(given.at)
+  for line in pieces {
+    add_piece(edit outline, line) catch e {
+      fail line.mistake(match e {
+        Problem(problem) => problem
+        BadPiece(reason) => :bad_piece(reason)
+      })
+    }
+  }
+
+  NamedOutline { name, line: card.number, is_closed: given.has(:closed), outline }
+}
+
+fn add_piece(edit outline: Outline, line: Line) {
+  keyword = line.keyword() else {
+    fail if parse_bits(line) is none { Problem.not_a_piece } else { Problem.word_in_outline }
+  }
+
+  given = parse_settings(keyword, line.parts[1..])
+  if keyword is :line { return outline.add_line(given.to) }
+  if given.has(:cw) == given.has(:ccw) { fail Problem.no_single_direction }
+  outline.add_arc(given.to, given.around, given.has(:cw))
+}
+
+// Returns a card's name and its settings.
+fn parse_card(keyword: Keyword, card: Line) -> (Text, Settings) fails Problem {
+  name = card.parts.get(1) else fail :bad_name(keyword)
+  if not name.bytes.all(c => name_characters.has(c)) { fail :bad_name(keyword) }
+  (name, parse_settings(keyword, card.parts[2..]))
+}
+
+const origin = Point { x: 0, y: 0 }
+
+// The settings of a card or a piece. `seen` has those that were given.
+data Settings {
+  seen: List<Setting> = [],
+  x: Source = 0,
+  y: Source = 0,
+  sweeps: u32 = 0,
+  at: Point = origin,
+  to: Point = origin,
+  around: Point = origin,
+}
+
+fn Settings.has(self, setting: Setting) -> Bool { @seen.has(setting) }
+
+fn parse_settings(keyword: Keyword, parts: [Str]) -> Settings fails Problem {
+  var given = Settings {}
+  for part in parts {
+    (name, text) = part.cut('=')
+    setting = Setting.from_name(name) else fail :unknown_setting(keyword, name)
+    if need(keyword, setting) is :unknown { fail :unknown_setting(keyword, name) }
+    if given.has(setting) { fail :repeated_setting(keyword, setting) }
+    given.seen.push(setting)
+
+    match (setting, text) {
+      (:x, some(value)) => given.x = parse_source(value) else fail :bad_setting(setting)
+      (:y, some(value)) => given.y = parse_source(value) else fail :bad_setting(setting)
+      (:sweeps, some(value)) => given.sweeps = parse_count(value) else fail :bad_setting(setting)
+      (:at, some(value)) => given.at = parse_point(value) else fail :bad_setting(setting)
+      (:to, some(value)) => given.to = parse_point(value) else fail :bad_setting(setting)
+      (:around, some(value)) => given.around = parse_point(value) else fail :bad_setting(setting)
+      (:closed | :cw | :ccw, none) => {}
       else => fail :bad_setting(setting)
     }
   }
 
-  for setting in [Setting.x, :y, :sweeps] {
-    if not seen.has(setting) { fail :missing_setting(setting) }
+  for setting in Setting.all {
+    if need(keyword, setting) is :required and not given.has(setting) {
+      fail :missing_setting(keyword, setting)
+    }
   }
 
-  (panel, seen.has(:closed))
+  given
 }
 
 fn parse_source(text: Str) -> Source? {
@@ -152,15 +281,19 @@ fn parse_point(text: Str) -> Point? {
   Point { x: try i32.of(try x.to_int()), y: try i32.of(try y.to_int()) }
 }
 
-// Spaces may come anywhere among a word's digits.
 fn parse_instruction(line: Line) -> Instruction fails Mistake {
-  digits = line.parts.join("")
-  if digits.size != word_digits { fail line.mistake(:not_a_word) }
-
-  var bits = u64(0)
-  for digit in digits.bytes {
-    bits = (bits <<% 4) | u64(digit.to_digit(16) else fail line.mistake(:not_a_word))
-  }
+  bits = parse_bits(line)
+    else fail line.mistake(if line.is_piece() { :piece_outside_outline } else { :not_a_word })
 
   word.decode(bits) catch reason { fail line.mistake(:bad_word(reason)) }
+}
+
+// Spaces may come anywhere among a word's digits.
+fn parse_bits(line: Line) -> u64? {
+  digits = line.parts.join("")
+  if digits.size != word_digits { return none }
+
+  var bits = u64(0)
+  for digit in digits.bytes { bits = (bits <<% 4) | u64(try digit.to_digit(16)) }
+  bits
 }

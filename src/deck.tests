@@ -1,6 +1,6 @@
 import random
 import ./drawn { slips }
-import ./plain_reader { Card, Fault }
+import ./plain_reader { Card, Fault, Piece }
 
 const card = "curve c x=7F y=00 sweeps=1"
 
@@ -19,7 +19,7 @@ test "a deck with every part of the format" {
       010A7F8200800001\r
     curve rule_2-b x=7F y=ff sweeps=4294967295
     """)
-  [rim, rule] = curves else panic("expected two curves")
+  [:curve(rim), :curve(rule)] = curves else panic("expected two curves")
 
   expect rim.name == "rim" and rim.line == 2 and rim.is_closed
   expect rim.panel == Panel { x: 0x01, y: 0x82, start: Point { x: -800, y: 15 }, sweeps: 6434 }
@@ -57,12 +57,12 @@ test "a curve can only hear its own integrators" {
 
 test "a comment ends at a bare CR, and hides no later curve" {
   curves = parse("curve top x=7F y=00 sweeps=9 # first\rcurve side x=00 y=7F sweeps=9\r")
-  expect curves.map(each => "{each.line}: {each.name}") == ["1: top", "2: side"]
+  expect curves.map(as_card).map(each => "{each.line}: {each.name}") == ["1: top", "2: side"]
 }
 
 test "a mistake on a card is refused" {
   for text in ["curve", "curve x=01 y=02 sweeps=1", "curve <b> x=00 y=00 sweeps=1"] {
-    expect parse(text) fails Mistake { line: 1, problem: :bad_name }
+    expect parse(text) fails Mistake { line: 1, problem: :bad_name(:curve) }
   }
 
   expect complaint("curve") == "1: expected the curve's name, made of letters, digits, - and _"
@@ -71,7 +71,7 @@ test "a mistake on a card is refused" {
   expect complaint("{card} closed=no") == "1: expected closed, with no value"
   expect complaint("curve c x=00 sweeps=1")
     == "1: the card needs y=SOURCE, with two hexadecimal digits"
-  expect parse("curve c x=00 y=00") fails Mistake { problem: :missing_setting(:sweeps), .. }
+  expect parse("curve c x=00 y=00") fails Mistake { problem: :missing_setting(:curve, :sweeps), .. }
 
   for setting in [
     "x", "x=1", "y=100", "y=0g", "at=1", "at=1,2,3", "at=0,2147483648", "sweeps=-1",
@@ -81,7 +81,84 @@ test "a mistake on a card is refused" {
   }
 }
 
-fn as_card(read: Curve) -> Card {
+test "a piece or a word that's out of place is refused, with its line" {
+  stray = "a line or an arc must be in an outline"
+  expect complaint("\nline to=1,1") == "2: {stray}"
+  expect complaint("outline o\nline to=1,1\n{card}\narc to=0,0 around=1,0 cw") == "4: {stray}"
+  expect complaint("outline edge\nline to=100,0\n01 0A 7F 00 00 000001\n")
+    == "3: an instruction word can't be in an outline"
+  expect complaint("outline o\nlien to=1,1") == "2: expected a line, an arc or the next card"
+  for rest in ["", "# none\n{card}", "outline p\nline to=1,1"] {
+    expect complaint("{card}\noutline o\n{rest}") == "2: the outline has no lines or arcs"
+  }
+}
+
+test "a mistake in the settings of an outline or a piece is refused" {
+  expect complaint("outline at=1,1")
+    == "1: expected the outline's name, made of letters, digits, - and _"
+  expect complaint("outline o sweeps=1") == "1: an outline's card has no setting \"sweeps\""
+  expect complaint("outline o closed closed") == "1: the card sets closed twice"
+  expect complaint("{card} to=1,1") == "1: a card has no setting \"to\""
+
+  for (piece, message) in [
+    ("line", "the line needs to=X,Y, with whole numbers that fit in 32 bits"),
+    ("line to=1,1 to=1,1", "the line sets to twice"),
+    ("line to=1,1 cw", "a line has no setting \"cw\""),
+    ("line to=2147483648,0", "expected to=X,Y, with whole numbers that fit in 32 bits"),
+    ("arc to=2,0 cw", "the arc needs around=X,Y, with whole numbers that fit in 32 bits"),
+    ("arc to=2,0 around=1,0", "the arc needs cw or ccw, and not both"),
+    ("arc ccw to=2,0 around=1,0 cw", "the arc needs cw or ccw, and not both"),
+    ("arc to=2,0 around=1,0 cw=1", "expected cw, with no value"),
+    ("arc to=2,0 around=1,0 cw closed", "an arc has no setting \"closed\""),
+  ] {
+    expect complaint("outline o\n{piece}") == "2: {message}"
+  }
+}
+
+test "a piece with impossible dimensions is refused" {
+  for (piece, message) in [
+    ("line to=100,0", "a line can't end where it starts"),
+    ("line to=-999901,0", "a line can go at most 1,000,000 steps in x and in y"),
+    ("arc to=99,0 around=99,0 cw", "an arc can't start or end on its centre"),
+    ("arc to=100,0 around=-999901,0 cw", "an arc must start within 1,000,000 steps of its centre"),
+  ] {
+    expect complaint("outline o\nline to=100,0\n{piece}") == "3: {message}"
+  }
+
+  expect complaint("outline sector\nline to=100,0\narc to=2,103 around=0,0 ccw\n")
+    == "3: the arc starts 100.00 steps from its centre and ends 103.02 from it, "
+      + "but those may differ by at most 3"
+}
+
+test "dimensions that span the whole 32-bit range are refused like any others" {
+  start = "outline o at=-2147483648,-2147483647\n"
+  (low, high) = ("-2147483648,-2147483648", "2147483647,2147483647")
+  expect complaint("{start}line to={high}").starts_with("2: a line can go at most")
+  expect complaint("{start}arc to={low} around={high} cw").starts_with("2: an arc must start")
+  expect complaint("{start}arc to={high} around={low} cw").contains("ends 6074000998.54 from")
+}
+
+fn as_card(figure: Figure) -> Card {
+  match figure {
+    :curve(read) => curve_as_card(read)
+    :outline(read) => Card {
+      name: read.name,
+      line: read.line,
+      at: (read.outline.start.x, read.outline.start.y),
+      is_closed: read.is_closed,
+      pieces: read.outline.pieces.map(piece => match piece {
+        :line(_, to) => Piece { to: (to.x, to.y) }
+        :arc(arc) => Piece {
+          to: (arc.to.x, arc.to.y),
+          around: (arc.around.x, arc.around.y),
+          is_clockwise: arc.is_clockwise,
+        }
+      }),
+    }
+  }
+}
+
+fn curve_as_card(read: Curve) -> Card {
   words = read.network.integrators.map(each => {
     unit = each.instruction
     var bits = 0
@@ -112,11 +189,16 @@ fn as_fault(problem: Problem) -> Fault {
     :not_a_word | :bad_word(_) => :wrong_word
     :miswired(:repeated(number)) => :repeated(number)
     :miswired(:missing(number)) => :missing(number)
-    :bad_name
-      | :unknown_setting(_)
-      | :missing_setting(_)
-      | :repeated_setting(_)
-      | :bad_setting(_) => :wrong_card
+    :piece_outside_outline => :stray_piece
+    :word_in_outline | :not_a_piece => :not_a_piece
+    :no_pieces => :no_pieces
+    :bad_piece(_) => :wrong_size
+    :bad_name(_)
+      | :unknown_setting(_, _)
+      | :missing_setting(_, _)
+      | :repeated_setting(_, _)
+      | :bad_setting(_)
+      | :no_single_direction => :wrong_card
   }
 }
 
@@ -162,7 +244,8 @@ test "a drawn deck is read as it was written" (seed: u32) {
 test "a curve that's spelled out again says what it did" (seed: u32) {
   var rng = random.new(seed)
   deck = drawn.any_deck(edit rng)
-  for i, each in parse(deck.text) {
+  for i, figure in parse(deck.text) {
+    :curve(each) = figure else continue
     reading = plain_reader.read(each.spell())
     expect reading.faults == [] and reading.cards == [Card { ..deck.cards[i], line: 1 }]
   }

@@ -1,8 +1,9 @@
 import cli
 import io
 import ./curve
-import ./deck { Curve }
+import ./deck { Curve, Figure, NamedOutline }
 import ./listing
+import ./outline { Outline }
 import ./plotter { Stroke }
 import ./preview
 import ./report
@@ -22,7 +23,7 @@ claim before curve.run(_, _) {
 }
 
 // What's run is the whole deck, and what's drawn is all that its run returned.
-claim before run_deck(_, curves) { last deck.parse returned parsed and curves == parsed }
+claim before run_deck(_, figures) { last deck.parse returned parsed and figures == parsed }
 claim before svg.write(strokes, _) { last run_deck returned drawn and strokes == drawn }
 claim before preview.render(strokes) { last run_deck returned drawn and strokes == drawn }
 
@@ -41,7 +42,7 @@ Command is cli.Cli
 Draw is cli.Cli { out as "-o --out" }
 
 // A deck as it was read, and what it says.
-data Deck { bytes: List<u8>, curves: List<Curve> }
+data Deck { bytes: List<u8>, figures: List<Figure> }
 
 table Failure | exit_code: u8 {
   overflow    | 1
@@ -57,11 +58,11 @@ fn stop(failure: Failure, message: Str) -> never fails Failure {
 
 fn load(file: cli.FileOrDash) -> Deck {
   bytes = io.reader_or_stdin(file.path()).read_all() catch e { stop(:bad_input, "dda: {e}") }
-  curves = deck.parse(bytes.utf8_lossy()) catch e {
+  figures = deck.parse(bytes.utf8_lossy()) catch e {
     stop(:bad_input, "{file.text()}:{e.line}: {e.problem.message()}")
   }
 
-  Deck { bytes, curves }
+  Deck { bytes, figures }
 }
 
 // This goes by what the file holds, since a deck that came down a pipe has no name to compare.
@@ -71,37 +72,62 @@ fn Deck.is_in(self, path: Path) -> Bool {
 }
 
 // Runs all of a deck's curves before anything is drawn, so that an overflow leaves no drawing.
-fn run_deck(file: cli.FileOrDash, curves: [Curve]) -> List<Stroke> {
-  proved require every each in curves { each.network.is_fresh() }
-
-  // Each curve is drawn once, in the deck's order.
-  claim if succeeds {
-    result.size == curves.size and every i in 0..curves.size {
-      curve.is_drawn(result[i], curves[i].network.program(), curves[i].panel)
-    }
+fn run_deck(file: cli.FileOrDash, figures: [Figure]) -> List<Stroke> {
+  proved require every each in figures {
+    if each is :curve(wired) { wired.network.is_fresh() }
   }
+
+  // Each curve and outline is drawn once, in the deck's order.
+  claim if succeeds {
+    result.size == figures.size and every i in 0..figures.size { is_drawn(result[i], figures[i]) }
+  }
+
+  var strokes = List<Stroke>()
+  for figure in figures {
+    strokes.push(match figure {
+      :curve(each) => run_curve("{file.text()}:{each.line}: {each.name}", each)
+      :outline(each) => run_outline("{file.text()}:{each.line}: {each.name}", each)
+    })
+  }
+
+  strokes
+}
+
+spec fn is_drawn(stroke: Stroke, figure: Figure) -> Bool {
+  match figure {
+    :curve(each) => curve.is_drawn(stroke, each.network.program(), each.panel)
+    :outline(each) => stroke.start == each.outline.start
+  }
+}
+
+// `place` begins each message.
+fn run_curve(place: Str, wired: Curve) -> Stroke {
+  proved require wired.network.is_fresh()
 
   // A miss is measured on the stroke that was just drawn.
   claim before report.closure(stroke) { last curve.run returned plot and stroke == plot.stroke }
 
-  var strokes = List<Stroke>()
-  for each in curves {
-    place = "{file.text()}:{each.line}: {each.name}"
-    plot = curve.run(each.panel, each.network) catch stopped {
-      stop(:overflow, "{place}: {report.overflow(stopped)}")
-    }
-
-    for integrator in plot.network.integrators {
-      if scaling.judge(integrator) is some(kind) {
-        io.print_error("{place}: {report.warning(integrator, kind)}")
-      }
-    }
-
-    if each.is_closed { io.print_error("{place}: {report.closure(plot.stroke)}") }
-    strokes.push(take plot.stroke)
+  plot = curve.run(wired.panel, wired.network) catch stopped {
+    stop(:overflow, "{place}: {report.overflow(stopped)}")
   }
 
-  strokes
+  for integrator in plot.network.integrators {
+    if scaling.judge(integrator) is some(kind) {
+      io.print_error("{place}: {report.warning(integrator, kind)}")
+    }
+  }
+
+  if wired.is_closed { io.print_error("{place}: {report.closure(plot.stroke)}") }
+  take plot.stroke
+}
+
+fn run_outline(place: Str, named: NamedOutline) -> Stroke {
+  // The miss is that of the whole outline.
+  claim before report.closure(measured) { last Outline.draw returned whole and measured == whole }
+
+  stroke = named.outline.draw()
+  if named.is_closed { io.print_error("{place}: {report.closure(stroke)}") }
+  stroke
 }
 
 fn draw(file: cli.FileOrDash, out: Path?) {
@@ -110,23 +136,19 @@ fn draw(file: cli.FileOrDash, out: Path?) {
     stop(:bad_input, "dda: the drawing would replace the deck")
   }
 
-  strokes = run_deck(file, loaded.curves)
+  strokes = run_deck(file, loaded.figures)
   io.save_or_print(out, add => svg.write(strokes, add))
 }
 
 fn show(file: cli.FileOrDash) {
-  sketch = preview.render(run_deck(file, load(file).curves))
+  sketch = preview.render(run_deck(file, load(file).figures))
   io.with_stdout(add => add(sketch))
 }
 
-fn list(file: cli.FileOrDash) {
-  curves = load(file).curves
-  io.with_stdout(add => for each in curves { add(listing.describe(each)) })
-}
-
-fn wire(file: cli.FileOrDash) {
-  curves = load(file).curves
-  io.with_stdout(add => for each in curves { add(each.spell()) })
+// Prints each of a deck's curves, with those that its outlines become.
+fn print_curves(file: cli.FileOrDash, text: fn(Curve) -> Text) {
+  figures = load(file).figures
+  io.with_stdout(add => for figure in figures { figure.each_curve(each => add(text(each))) })
 }
 
 fn main() -> u8 {
@@ -142,8 +164,8 @@ fn main() -> u8 {
     match command {
       :draw(file, options) => draw(file, options.out?.path())
       :show(file) => show(file)
-      :list(file) => list(file)
-      :wire(file) => wire(file)
+      :list(file) => print_curves(file, listing.describe)
+      :wire(file) => print_curves(file, each => each.spell())
     }
   } catch e {
     return match e {

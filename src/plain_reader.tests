@@ -1,7 +1,10 @@
 // A slow and plain reader of decks, written from README.md and NOTES.md, for the real one to be
 // compared with. It shares no code with the program, and it finds every mistake, not just one.
 
-// A curve as its deck spells it. `words` are in ascending order.
+// A line has no centre.
+pub data Piece { to: (Int, Int), around: (Int, Int)? = none, is_clockwise: Bool = false }
+
+// A curve as its deck spells it, or an outline if it has pieces. `words` are in ascending order.
 pub data Card {
   name: Text,
   line: Int,
@@ -11,9 +14,20 @@ pub data Card {
   sweeps: Int = 0,
   is_closed: Bool = false,
   words: List<u64> = [],
+  pieces: List<Piece> = [],
 }
 
-pub type Fault = empty_deck | stray_word | wrong_word | wrong_card | repeated(Int) | missing(Int)
+pub type Fault =
+  | empty_deck
+  | stray_word
+  | wrong_word
+  | wrong_card
+  | repeated(Int)
+  | missing(Int)
+  | stray_piece
+  | not_a_piece
+  | no_pieces
+  | wrong_size
 
 // Each fault comes with its line. The cards only count if there are no faults.
 pub data Reading { cards: List<Card> = [], faults: List<(Int, Fault)> = [] }
@@ -23,10 +37,10 @@ pub fn read(text: Str) -> Reading {
   for index, line in lines_of(text.trim_prefix("\u{feff}")) {
     parts = parts_of(line)
     if parts.is_empty() { continue }
-    if parts[0] == "curve" { groups.push([]) }
+    if parts[0] is "curve" | "outline" { groups.push([]) }
     if groups.is_empty() {
       reading.faults.push(
-        (index + 1, if word_of(parts) is none { :wrong_word } else { :stray_word })
+        (index + 1, if word_of(parts) is none { why_no_word(parts) } else { :stray_word })
       )
     } else {
       groups[groups.size - 1].push((index + 1, parts))
@@ -34,8 +48,65 @@ pub fn read(text: Str) -> Reading {
   }
 
   if groups.is_empty() and reading.faults.is_empty() { reading.faults.push((1, :empty_deck)) }
-  for group in groups { reading.add_curve(group) }
+  for group in groups {
+    if group[0].1[0] == "curve" { reading.add_curve(group) } else { reading.add_outline(group) }
+  }
+
   reading
+}
+
+fn why_no_word(parts: [Text]) -> Fault {
+  if parts[0] is "line" | "arc" { :stray_piece } else { :wrong_word }
+}
+
+fn Reading.add_outline(edit self, lines: [(Int, List<Text>)]) {
+  (card_line, card_parts) = lines[0]
+  card = card_of(card_line, card_parts)
+  if lines.size == 1 { @faults.push((card_line, :no_pieces)) }
+
+  // After a line that can't be read, there's no telling where the pen is.
+  var pen = card?.at, pieces = List<Piece>()
+  for (line, parts) in lines[1..] {
+    piece = piece_of(parts) else {
+      @faults.push((line, if parts[0] is "line" | "arc" { :wrong_card } else { :not_a_piece }))
+      pen = none
+      continue
+    }
+
+    if pen is some(from) and not is_possible(from, piece) { @faults.push((line, :wrong_size)) }
+    pen = piece.to
+    pieces.push(piece)
+  }
+
+  if card is some(good) {
+    @cards.push(Card { ..good, pieces })
+  } else {
+    @faults.push((card_line, :wrong_card))
+  }
+}
+
+fn piece_of(parts: [Text]) -> Piece? {
+  match (parts[0][..], parts[1..].sorted()[..]) {
+    ("line", [to]) => Piece { to: try place_of(try to.strip_prefix("to=")) }
+    ("arc", [around, way, to]) if way is "cw" | "ccw" => Piece {
+      to: try place_of(try to.strip_prefix("to=")),
+      around: try place_of(try around.strip_prefix("around=")),
+      is_clockwise: way == "cw",
+    }
+    else => none
+  }
+}
+
+// Floating point will do for the decks that are drawn here. arc.tests has the closest cases.
+fn is_possible(from: (Int, Int), piece: Piece) -> Bool {
+  (x, y) = piece.around
+    else return piece.to != from
+      and (piece.to.0 - from.0).abs() <= 1_000_000
+      and (piece.to.1 - from.1).abs() <= 1_000_000
+
+  start = F64(from.0 - x).hypot(F64(from.1 - y))
+  end = F64(piece.to.0 - x).hypot(F64(piece.to.1 - y))
+  0.0 < start <= 1e6 and end > 0.0 and (start - end).abs() <= 3.0
 }
 
 fn Reading.add_curve(edit self, lines: [(Int, List<Text>)]) {
@@ -44,7 +115,7 @@ fn Reading.add_curve(edit self, lines: [(Int, List<Text>)]) {
     if word_of(parts) is some(word) {
       words.push((line, word))
     } else {
-      @faults.push((line, :wrong_word))
+      @faults.push((line, why_no_word(parts)))
     }
   }
 
@@ -143,6 +214,10 @@ fn card_of(line: Int, parts: [Text]) -> Card? {
       ["closed"] => card.is_closed = true
       else => return none
     }
+  }
+
+  if parts[0] == "outline" {
+    return if given.all(setting => setting is "at" | "closed") { card } else { none }
   }
 
   if given.has("x") and given.has("y") and given.has("sweeps") { card } else { none }
