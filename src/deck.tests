@@ -216,6 +216,12 @@ const sample = """
   7E 17 81 7F 00 FFFFFF #y
 
   01017e80ff000001
+  outline o closed at=5,-1
+  arc to=0,7 around=0,-1 ccw
+  line to=1000000,+7
+  arc cw around=0,7 to=-999997,7
+  outline p
+  line to=0,1
   curve b sweeps=0 at=2147483647,-2147483648 y=7F x=83
   03 0A 02 03 82 8003FF
   02 04 00 00 00 800000

@@ -2,7 +2,7 @@
 import math { tau }
 import random
 import ./arc { Arc }
-import ./plain_reader { Card }
+import ./plain_reader { Card, Piece }
 import ./plotter { Point, Step, Stroke }
 
 pub fn any_source(edit rng: random.Rng, numbers: [Int]) -> u8 {
@@ -41,19 +41,21 @@ pub fn any_arc(edit rng: random.Rng, from: Point, reach: Int) -> Arc {
   }
 }
 
-// A deck's text, its lines without their ends, and the curves that it was written from.
+// A deck's text, its lines without their ends, and the cards that it was written from.
 pub data Deck { text: Text, lines: List<Text>, cards: List<Card> }
 
 // A deck with no mistakes, which is spelled in any of the ways that are allowed.
 pub fn any_deck(edit rng: random.Rng) -> Deck {
   var lines = List<Text>(), cards = List<Card>()
-  for _ in 0..1 + rng.below(3) {
+  for _ in 0..1 + rng.below(5) {
     while rng.below(3) == 0 {
       lines.push(one_of(edit rng, ["", " \t", "# curve é", "#0101000000000000"]))
     }
 
-    card = any_card(edit rng, lines.size + 1)
+    var card = any_card(edit rng, lines.size + 1)
+    if rng.below(3) == 0 { card = as_any_outline(edit rng, card) }
     lines.push(spell_card(edit rng, card))
+    for piece in card.pieces { lines.push(spell_piece(edit rng, piece)) }
     for word in rng.sample(card.words, card.words.size) {
       if rng.below(5) == 0 { lines.push("") }
       lines.push(spell_word(edit rng, word))
@@ -95,17 +97,48 @@ fn any_card(edit rng: random.Rng, line: Int) -> Card {
   }
 }
 
+// An outline with the card's name and place.
+fn as_any_outline(edit rng: random.Rng, card: Card) -> Card {
+  var pieces = List<Piece>(), pen = Point { x: card.at.0, y: card.at.1 }
+  for _ in 0..1 + rng.below(4) {
+    arc = any_arc(edit rng, pen, 8)
+    to = (arc.to.x, arc.to.y)
+    around = (arc.around.x, arc.around.y)
+    is_line = arc.to != pen and rng.below(2) == 0
+    pieces.push(
+      if is_line { Piece { to } } else { Piece { to, around, is_clockwise: arc.is_clockwise } }
+    )
+    pen = arc.to
+  }
+
+  Card { name: card.name, line: card.line, at: card.at, is_closed: card.is_closed, pieces }
+}
+
+fn spell_piece(edit rng: random.Rng, piece: Piece) -> Text {
+  to = "to={piece.to.0},{piece.to.1}"
+  (x, y) = piece.around else return spell_settings(edit rng, "line", [to])
+  way = if piece.is_clockwise { "cw" } else { "ccw" }
+  spell_settings(edit rng, "arc", [to, "around={x},{y}", way])
+}
+
 fn spell_card(edit rng: random.Rng, card: Card) -> Text {
   var settings: List<Text> = [
     "x={any_case(edit rng, card.x.hex(2))}",
     "y={any_case(edit rng, card.y.hex(2))}",
     "sweeps={card.sweeps.zero_pad(rng.below(4))}",
   ]
+  if not card.pieces.is_empty() { settings.clear() }
   if card.at != (0, 0) or rng.below(2) == 0 { settings.push("at={card.at.0},{card.at.1}") }
   if card.is_closed { settings.push("closed") }
+
+  keyword = if card.pieces.is_empty() { "curve" } else { "outline" }
+  spell_settings(edit rng, "{keyword} {card.name}", settings)
+}
+
+fn spell_settings(edit rng: random.Rng, start: Str, take settings: List<Text>) -> Text {
   rng.shuffle(edit settings)
 
-  var text = "{one_of(edit rng, ["", " "])}curve {card.name}"
+  var text = "{one_of(edit rng, ["", " "])}{start}"
   for setting in settings {
     text.add(one_of(edit rng, [" ", " ", "\t", "   "]) + setting)
   }

@@ -1,10 +1,12 @@
 // These tests run the real main on a simulated machine.
 import random
 import server/scenarios { CommandResult, main_host, read_file, run_command }
+import ./arc { Arc }
 import ./drawn
 import ./model { Usage, byte }
 import ./plain_reader { Card }
 import ./plotter { Point, Step }
+import ./ruler
 
 const slope = "curve slope x=7F y=01 at=5,5 sweeps=4\n01 02 7F 00 00 000002\n"
 const runaway = "curve runaway x=7F y=1C sweeps=99\n1C 04 7F 7F 00 00000D\n"
@@ -173,12 +175,58 @@ fn plain_miss(steps: [(Int, Int)]) -> Text {
   "misses closing by {F64(x * x + y * y).sqrt().to_fixed(2)} steps (x {signed[0]}, y {signed[1]}), {after}"
 }
 
+fn point(place: (Int, Int)) -> Point { Point { x: place.0, y: place.1 } }
+
+fn stroke_of(start: (Int, Int), steps: [(Int, Int)]) -> Stroke {
+  Stroke { start: point(start), steps: steps.map(((x, y)) => Step { x: i8(x), y: i8(y) }) }
+}
+
+// Takes an outline's curves from the front of those that `wire` printed, runs them on the plain
+// machine, and measures each piece. Returns the pen's steps.
+fn plain_outline(card: Card, edit printed: List<Card>) -> List<(Int, Int)> {
+  var steps = List<(Int, Int)>(), pen = card.at
+  for i, piece in card.pieces {
+    (from, first) = (pen, steps.size)
+    while steps.size == first or pen != piece.to {
+      part = printed.remove(0)
+      expect part.name == "{card.name}-{i + 1}" and part.at == pen and not part.is_closed
+      :drew(more) = model.run(part.words, part.x, part.y, part.sweeps) else panic("it overflowed")
+      pen = (pen.0 + more.sum(step => step.0), pen.1 + more.sum(step => step.1))
+      steps += more
+    }
+
+    stroke = stroke_of(from, steps[first..])
+    if piece.around is some(centre) {
+      arc = Arc {
+        from: point(from),
+        to: point(piece.to),
+        around: point(centre),
+        is_clockwise: piece.is_clockwise,
+      }
+
+      expect ruler.arc_fault(stroke, arc) == none
+    } else {
+      expect ruler.line_fault(stroke, point(from), point(piece.to)) == none
+    }
+  }
+
+  steps
+}
+
 // What `draw -` should do, by the plain machine. It borrows only the SVG writer, which svg.tests
-// checks by reading its files back.
-fn plain_draw(cards: [Card]) -> CommandResult {
+// checks by reading its files back. `printed` is the deck that `wire` makes of the cards.
+fn plain_draw(cards: [Card], take printed: List<Card>) -> CommandResult {
   var stderr = "", strokes = List<Stroke>()
   for card in cards {
     place = "-:{card.line}: {card.name}"
+    if not card.pieces.is_empty() {
+      steps = plain_outline(card, edit printed)
+      if card.is_closed { stderr.add("{place}: {plain_miss(steps)}\n") }
+      strokes.push(stroke_of(card.at, steps))
+      continue
+    }
+
+    expect Card { ..printed.remove(0), line: card.line } == card
     (outcome, usage) = model.run_with_usage(card.words, card.x, card.y, card.sweeps)
     match outcome {
       :overflowed(sweep, number, y) => {
@@ -197,8 +245,7 @@ fn plain_draw(cards: [Card]) -> CommandResult {
         }
 
         if card.is_closed { stderr.add("{place}: {plain_miss(steps)}\n") }
-        start = Point { x: card.at.0, y: card.at.1 }
-        strokes.push(Stroke { start, steps: steps.map(((x, y)) => Step { x: i8(x), y: i8(y) }) })
+        strokes.push(stroke_of(card.at, steps))
       }
     }
   }
@@ -214,7 +261,11 @@ test "any deck gets the plain machine's drawing, warnings, miss and overflow" (s
   decks = List.filled_by(5, _ => drawn.any_deck(edit rng))
   with_decks(
     () => for each in decks {
-      expect run_command("draw -", input: each.text) == plain_draw(each.cards)
+      wired = run_command("wire -", input: each.text)
+      printed = plain_reader.read(wired.stdout)
+      expect wired.exit_code == 0 and wired.stderr == "" and printed.faults == []
+      expect run_command("draw -", input: each.text) == plain_draw(each.cards, printed.cards)
+      expect run_command("list -", input: each.text) == run_command("list -", input: wired.stdout)
     }
   )
 }
@@ -226,5 +277,64 @@ test "a mistake in a later curve is found before an earlier one runs" with scena
     expect run_command(command, input: "{runaway}curve c x=00 y=00 sweeps=1\n01 02\n")
       == CommandResult { exit_code: 2, stderr }
     expect read_file("old.svg") == "old"
+  })
+}
+
+test "an outline is one stroke, among the curves in the deck's order" with scenarios {
+  with_decks(() => {
+    input = """
+      curve base x=7F y=00 sweeps=120
+      outline gable closed at=10,20
+      line to=110,20
+      line to=110,60
+      line to=46,124
+      line to=10,88
+      line to=10,20
+      curve post x=00 y=7F at=120,0 sweeps=30
+      """
+    stdout = """
+      <svg xmlns="http://www.w3.org/2000/svg" width="22.0mm" height="22.4mm" viewBox="-50 -174 220 224">
+      <rect x="-50" y="-174" width="220" height="224" fill="white"/>
+      <g fill="none" stroke="black" stroke-width="3" stroke-linecap="round" stroke-linejoin="round">
+      <path d="M0,0 l0,0
+      120,0"/>
+      <path d="M10,-20 l0,0
+      100,0 0,-40 -64,-64 -36,36 0,68"/>
+      <path d="M120,0 l0,0
+      0,-30"/>
+      </g>
+      </svg>
+
+      """
+    stderr = "-:2: gable: closes exactly, after 308 pen steps\n"
+    expect run_command("draw -", input: input) == CommandResult { stdout, stderr }
+  })
+}
+
+test "a closed outline's miss is measured, and no line is added to close it" with scenarios {
+  with_decks(() => {
+    input = "outline sector closed\nline to=100,0\narc to=0,103 around=0,0 ccw\nline to=3,-4\n"
+    result = run_command("draw - -o out.svg", input: input)
+    expect result.exit_code == 0 and result.stdout == ""
+    expect result.stderr.starts_with(
+      "-:1: sector: misses closing by 5.00 steps (x +3, y -4), after"
+    )
+  })
+}
+
+test "a curve that overflows after an outline leaves no drawing" with scenarios {
+  with_decks(() => {
+    input = "outline edge\nline to=100,37\ncurve ramp x=0B y=FF sweeps=100\n0B 03 7F 7F 00 800002\n"
+    stderr = "-:3: ramp: integrator 0B overflowed on sweep 10: "
+      + "Y reached 8, but its 3-bit register holds up to ±7\n"
+    expect run_command("draw -", input: input) == CommandResult { exit_code: 1, stderr }
+  })
+}
+
+test "a mistake in a later outline is found before anything runs or is printed" with scenarios {
+  with_decks(() => {
+    input = "{runaway}outline edge\nline to=100,0\n01 0A 7F 00 00 000001\n"
+    expect run_command(each("draw -", "show -", "list -", "wire -"), input: input)
+      == CommandResult { exit_code: 2, stderr: "-:5: an instruction word can't be in an outline\n" }
   })
 }
