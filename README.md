@@ -1,6 +1,6 @@
 # dda
 
-An emulator for a digital differential analyzer: a drafting computer that draws arcs and spirals without ever multiplying. It decodes a deck of instruction words, runs the integrators that they describe, and turns two pulse streams into pen steps. It warns of poor scaling, and measures how far closed curves miss closing.
+An emulator for a digital differential analyzer: a drafting computer that draws arcs and spirals without ever multiplying. It decodes a deck of instruction words, runs the integrators that they describe, and turns two pulse streams into pen steps. It warns of poor scaling, and measures how far closed curves miss closing. A deck can also give an outline's lines and arcs by their dimensions, and the program then wires the integrators.
 
 ## Running it
 Build it with `stet build -o tmp/dda`. Then:
@@ -8,6 +8,7 @@ Build it with `stet build -o tmp/dda`. Then:
     tmp/dda draw examples/link.dda -o tmp/link.svg   # the drawing, at full size
     tmp/dda show examples/rosette.dda                # a sketch of it in the terminal
     tmp/dda list examples/spiral.dda                 # what the words mean
+    tmp/dda wire examples/plate.dda                  # an outline, as curves and words
     tmp/dda draw examples/runaway.dda                # an overflow
 
 A deck named `-` is read from standard input, and without `-o` the SVG goes to standard output. Warnings and measurements go to standard error:
@@ -27,7 +28,7 @@ An integrator has two registers, Y and R, of a length n. Y holds up to ±(2ⁿ �
 So its pulses are Y/2ⁿ times dx. Other integrators hear them on the next sweep. At the end of each sweep, the pen moves 0.1 mm for each pulse of its x and y sources, with y upward.
 
 ## Decks
-A deck is one or more curves, each of which is a card and then its words, in any order. `#` begins a comment. This is a circle of radius 800:
+A deck is one or more curves and outlines, in any mixture. A curve is a card and then its words, in any order. `#` begins a comment. This is a circle of radius 800:
 
     curve rim x=01 y=02 at=800,0 sweeps=6434 closed
     01 0A 7F 82 00 000000
@@ -46,6 +47,32 @@ A word is 64 bits in hexadecimal, `NN LL XX AA BB YYYYYY`, and the spaces are op
 | YYYYYY | Y's starting magnitude, plus 800000 if it's negative |
 
 A source is an integrator's number, 00 for none, or 7F for the clock, which pulses +1 in every sweep. Add 80 to reverse its sign.
+
+## Outlines
+An outline is a card and then its pieces, and is drawn as one stroke. This is a plate with round ends:
+
+    outline plate at=-400,400 closed
+    line to=400,400
+    arc to=400,-400 around=400,0 cw
+    line to=-400,-400
+    arc to=-400,400 around=-400,0 cw
+
+The card has a name, and `at` and `closed` are as for a curve, so no closing line is added. The first piece starts at `at`, and each other where the last ended. `to` and the centre, `around`, are places on the paper. Settings come in any order. Every piece ends exactly on its `to`.
+
+- **A line** has some length, and goes up to 1,000,000 steps in x and in y. The pen stays within 1 step of it. Level, upright and 45° lines are exactly straight.
+- **An arc** goes `cw` or `ccw`, with y upward. If its end is in the same direction from the centre as its start, it's a full turn. It starts within 1,000,000 steps of the centre, and neither end is on it. The ends' distances from the centre may differ by up to 3 steps, and the pen stays within 2 steps of the band between them.
+
+`dda wire` prints an equivalent deck of only curves and words, to study or adjust by hand, and `dda list` describes that deck. Neither runs a hand-wired curve. Each piece becomes one or more curves, which are named for the outline and the piece's number:
+
+    $ tmp/dda wire examples/plate.dda | head -n 4
+    curve plate-1 x=7F y=00 at=-400,400 sweeps=800
+    curve plate-2 x=01 y=82 at=400,400 sweeps=12863
+    01 0C 7F 82 00 000190
+    02 0C 7F 01 00 000000
+
+A line is the clock, with one integrator for any other slope than those three. An arc is a circle of two integrators, and then a line of a few steps if the circle doesn't land on `to`.
+
+Pieces get no scaling warnings. A printed deck's circles do get "never used its top bits", since their registers are long on purpose, to keep them round.
 
 ## Scaling
 | Warning | When | What to try |
