@@ -57,6 +57,8 @@ fn stop(failure: Failure, message: Str) -> never fails Failure {
 }
 
 fn load(file: cli.FileOrDash) -> Deck {
+  claim if succeeds { deck.parse returned _ } else { fails :bad_input }
+
   bytes = io.reader_or_stdin(file.path()).read_all() catch e { stop(:bad_input, "dda: {e}") }
   figures = deck.parse(bytes.utf8_lossy()) catch e {
     stop(:bad_input, "{file.text()}:{e.line}: {e.problem.message()}")
@@ -76,6 +78,9 @@ fn run_deck(file: cli.FileOrDash, figures: [Figure]) -> List<Stroke> {
   proved require every each in figures {
     if each is :curve(wired) { wired.network.is_fresh() }
   }
+
+  claim fails == (curve.run failed)
+  claim if fails { fails :overflow }
 
   // Each curve and outline is drawn once, in the deck's order.
   claim if succeeds {
@@ -103,6 +108,10 @@ spec fn is_drawn(stroke: Stroke, figure: Figure) -> Bool {
 // `place` begins each message.
 fn run_curve(place: Str, wired: Curve) -> Stroke {
   proved require wired.network.is_fresh()
+
+  claim fails == (curve.run failed)
+  claim if fails { fails :overflow }
+  claim if succeeds { curve.is_drawn(result, wired.network.program(), wired.panel) }
 
   // A miss is measured on the stroke that was just drawn.
   claim before report.closure(stroke) { last curve.run returned plot and stroke == plot.stroke }

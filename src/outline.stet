@@ -54,6 +54,8 @@ pub fn Outline.add_arc(edit self, to: Point, around: Point, is_clockwise: Bool) 
 
 // Runs each piece's curves on the machine, without lifting the pen between them.
 pub fn Outline.draw(self) -> Stroke {
+  claim if succeeds { curve.run never failed }
+
   var stroke = Stroke { start: @start }
   for piece in @pieces {
     for setup in piece.wire() {
