@@ -11,8 +11,30 @@ pub data Panel { x: Source, y: Source, start: Point, sweeps: u32 }
 pub data Setup { panel: Panel, network: Network }
 
 pub fn Setup.new(panel: Panel, program: [Instruction]) -> Setup {
+  require every i, unit in program { unit.number == i + 1 }
+
+  claim result.panel == panel and result.network.is_fresh() and result.network.program() == program
+
   network = Network.new(program) catch _ { panic("the program's own wiring is sound") }
+  proof permutation_sorted(network.program(), program, (a, b) => a.number < b.number)
   Setup { panel, network }
+}
+
+// Where the pen is after a sweep.
+pub spec fn Setup.x(self, sweep: Int) -> Int {
+  @panel.start.x + equations.travel(@network.program(), @panel.x, sweep)
+}
+
+pub spec fn Setup.y(self, sweep: Int) -> Int {
+  @panel.start.y + equations.travel(@network.program(), @panel.y, sweep)
+}
+
+// It's ready to run, it never overflows, and it leaves the pen at `end`.
+pub spec fn Setup.ends_at(self, end: Point) -> Bool {
+  @network.is_fresh()
+    and equations.fits_through(@network.program(), @panel.sweeps)
+    and @x(@panel.sweeps) == end.x
+    and @y(@panel.sweeps) == end.y
 }
 
 // `network` has the registers as the last sweep left them.

@@ -43,6 +43,15 @@ pub spec fn pulse(program: [Instruction], source: Source, sweep: Int) -> Int {
   sign * (net_pulses(program, program[at], sweep) - net_pulses(program, program[at], sweep - 1))
 }
 
+// How far a motor has been driven by a source's pulses.
+pub spec fn travel(program: [Instruction], source: Source, sweep: Int) -> Int {
+  if sweep <= 0 {
+    0
+  } else {
+    travel(program, source, sweep - 1) + pulse(program, source, sweep)
+  }
+}
+
 pub spec fn outgrows(program: [Instruction], unit: Instruction, sweep: Int) -> Bool {
   y(program, unit, sweep).abs() >= worth(unit)
 }
@@ -62,4 +71,16 @@ pub spec fn peak(program: [Instruction], unit: Instruction, sweep: Int) -> Int {
 
 pub spec fn has_pulsed(program: [Instruction], unit: Instruction, sweep: Int) -> Bool {
   sweep > 0 and (has_pulsed(program, unit, sweep - 1) or pulse(program, unit.number, sweep) != 0)
+}
+
+pub proof fn fixed_sources_travel(program: [Instruction], sweep: Int) {
+  require sweep >= 0
+
+  claim travel(program, 0x00, sweep) == 0 and travel(program, 0x7f, sweep) == sweep
+}
+
+pub proof fn reversed_travel(program: [Instruction], source: Source, sweep: Int) {
+  require source < 0x80
+
+  claim travel(program, source + 0x80, sweep) == -travel(program, source, sweep)
 }
