@@ -1,6 +1,6 @@
 // Wires the machine to draw an arc. A circle takes the pen round to the direction of the arc's end,
 // and then a line of a few steps makes up any difference.
-import ./circle { Turn, max_radius, x_motor, y_motor }
+import ./circle { Turn, max_radius, square, x_motor, y_motor }
 import ./curve { Panel, Setup }
 import ./line
 import ./plotter { Point }
@@ -38,8 +38,6 @@ pub fn Arc.flaw(self) -> BadArc? {
   furthest = inner + (4 * max_spread * max_spread * inner).isqrt() + max_spread * max_spread
   if max(first, last) > furthest { :uneven(self) } else { none }
 }
-
-fn square(offset: Point) -> i128 { i128(offset.x) * offset.x + i128(offset.y) * offset.y }
 
 // A place as it's seen from the centre. A clockwise arc is mirrored, to make it counterclockwise.
 fn Arc.offset(self, place: Point) -> Point {
