@@ -2,6 +2,7 @@
 // and then a line of a few steps makes up any difference.
 import ./circle { Turn, max_radius, square, x_motor, y_motor }
 import ./curve { Panel, Setup }
+import ./equations
 import ./line
 import ./plotter { Point }
 import ./word { Source, reversed }
@@ -29,6 +30,12 @@ fn Arc.distance(self, place: Point) -> F64 {
 
 // Why the arc can't be drawn, if it can't.
 pub fn Arc.flaw(self) -> BadArc? {
+  // These are README.md's limits, and they don't use the constants.
+  spec start = squared_distance(@from, @around)
+  spec end = squared_distance(@to, @around)
+  claim (result is none)
+    == (0 < start <= 1_000_000 * 1_000_000 and end > 0 and circle.roots_are_within(3, start, end))
+
   (first, last) = (square(@offset(@from)), square(@offset(@to)))
   if first == 0 or last == 0 { return :on_centre }
   if first > max_radius * max_radius { return :too_large }
@@ -36,7 +43,21 @@ pub fn Arc.flaw(self) -> BadArc? {
   // This is (√inner + max_spread)², rounded down. Floating point would misjudge some close cases.
   inner = Int(min(first, last))
   furthest = inner + (4 * max_spread * max_spread * inner).isqrt() + max_spread * max_spread
+  proof furthest_is_exact(inner, max(first, last), furthest - inner - 9)
   if max(first, last) > furthest { :uneven(self) } else { none }
+}
+
+spec fn squared_distance(a: Point, b: Point) -> Int {
+  (a.x - b.x) * (a.x - b.x) + (a.y - b.y) * (a.y - b.y)
+}
+
+proof fn furthest_is_exact(inner: Int, outer: Int, root: Int) {
+  require root >= 0, root * root <= 36 * inner < (root + 1) * (root + 1), 0 < inner <= outer
+
+  claim circle.roots_are_within(3, inner, outer) == (outer <= inner + root + 9)
+
+  gap = outer - inner - 9
+  prove (inner + outer - 9) * (inner + outer - 9) - 4 * inner * outer == gap * gap - 36 * inner
 }
 
 // A place as it's seen from the centre. A clockwise arc is mirrored, to make it counterclockwise.
@@ -52,15 +73,38 @@ fn Arc.place(self, offset: Point) -> Point {
 pub fn Arc.wire(self) -> List<Setup> {
   require @flaw() is none
 
+  claim curve.is_chain(result, @from, @to)
+
   turn = @plan() else return [line.wire(@from, @to)]
   (start, stop) = (@place(turn.start), @place(turn.stop))
-  y: Source = if @is_clockwise { y_motor + reversed } else { y_motor }
 
   var setups = List<Setup>()
   if start != @from { setups.push(line.wire(@from, start)) }
-  setups.push(Setup.new(Panel { x: x_motor, y, start, sweeps: turn.sweeps }, turn.program))
+  setups.push(@wire_circle(turn))
   if stop != @to { setups.push(line.wire(stop, @to)) }
   setups
+}
+
+fn Arc.wire_circle(self, turn: Turn) -> Setup {
+  proved require turn.is_sound()
+
+  claim result.panel.start == @place(turn.start) and result.ends_at(@place(turn.stop))
+
+  // On the paper, it's the same circle about the arc's centre, and mirrored just if that's
+  // clockwise.
+  claim result.panel.sweeps == turn.sweeps and every sweep: Int {
+    result.x(sweep) == @around.x + turn.x(sweep)
+      and result.y(sweep) == @around.y + if @is_clockwise { -turn.y(sweep) } else { turn.y(sweep) }
+  }
+
+  prove every sweep: Int {
+    equations.travel(turn.program, 0x82, sweep) == -equations.travel(turn.program, 0x02, sweep)
+  } by {
+    equations.reversed_travel(turn.program, y_motor, sweep)
+  }
+
+  y: Source = if @is_clockwise { y_motor + reversed } else { y_motor }
+  Setup.new(Panel { x: x_motor, y, start: @place(turn.start), sweeps: turn.sweeps }, turn.program)
 }
 
 // Returns none for a sliver, where a single step would pass the end.
@@ -68,6 +112,8 @@ pub fn Arc.wire(self) -> List<Setup> {
 // The last line needs a card, so the circle has to stop at a place that `at` can hold. If it
 // doesn't, this tries smaller ones, since any place between the centre and `to` will do.
 fn Arc.plan(self) -> Turn? {
+  claim if result is some(turn) { turn.is_sound() }
+
   (from, to) = (@offset(@from), @offset(@to))
   var start = from
   loop {

@@ -24,6 +24,13 @@ pub spec fn Turn.y(self, sweep: Int) -> Int {
   @start.y + equations.travel(@program, y_motor, sweep)
 }
 
+pub spec fn Turn.is_sound(self) -> Bool {
+  equations.fits_through(@program, @sweeps)
+    and goes_round(@program, @start, @sweeps)
+    and @x(@sweeps) == @stop.x
+    and @y(@sweeps) == @stop.y
+}
+
 // The square of a place's distance from the centre.
 pub fn square(place: Point) -> i128 { i128(place.x) * place.x + i128(place.y) * place.y }
 
@@ -41,9 +48,7 @@ pub fn reaches(pen: Point, next: Point, end: Point) -> Bool {
 pub fn turn(start: Point, end: Point) -> Turn {
   require 0 < square(start) <= max_radius * max_radius, end.x != 0 or end.y != 0
 
-  claim result.start == start and equations.fits_through(result.program, result.sweeps)
-  claim result.x(result.sweeps) == result.stop.x and result.y(result.sweeps) == result.stop.y
-  claim goes_round(result.program, start, result.sweeps)
+  claim result.start == start and result.is_sound()
 
   length = length_for(start)
   program = integrators(start, length)
@@ -75,7 +80,7 @@ pub fn turn(start: Point, end: Point) -> Turn {
 
 // In every sweep, the pen stands still or moves counterclockwise, and its distance from the centre
 // is within 2 steps of the one that it started at.
-pub spec fn goes_round(program: [Instruction], start: Point, sweeps: Int) -> Bool {
+spec fn goes_round(program: [Instruction], start: Point, sweeps: Int) -> Bool {
   every sweep in 1..sweeps + 1 { is_round_at(program, start, sweep) }
 }
 

@@ -37,6 +37,16 @@ pub spec fn Setup.ends_at(self, end: Point) -> Bool {
     and @y(@panel.sweeps) == end.y
 }
 
+// Each starts where the last one ended, and together they take the pen from `from` to `to`.
+pub spec fn is_chain(setups: [Setup], from: Point, to: Point) -> Bool {
+  junction(setups, 0, to) == from
+    and every i, setup in setups { setup.ends_at(junction(setups, i + 1, to)) }
+}
+
+pub spec fn junction(setups: [Setup], done: Int, to: Point) -> Point {
+  if setups.get(done) is some(next) { next.panel.start } else { to }
+}
+
 // `network` has the registers as the last sweep left them.
 pub data Plot { stroke: Stroke, network: Network }
 
@@ -69,12 +79,19 @@ pub fn run(panel: Panel, take network: Network) -> Plot fails Stopped {
       and is_net_pulses(result.stroke.travel_y(), panel.y, panel.sweeps, result.network)
   }
 
+  claim if succeeds {
+    result.stroke.travel_x() == equations.travel(program, panel.x, panel.sweeps)
+      and result.stroke.travel_y() == equations.travel(program, panel.y, panel.sweeps)
+  }
+
   proof network.starts_as_equations()
   var stroke = Stroke { start: panel.start }
   for done in 0..Int(panel.sweeps) {
     invariant network.program() == program and network.is_after(done)
     invariant equations.fits_through(program, done)
     invariant moves(stroke) == path(program, panel, done)
+    invariant stroke.travel_x() == equations.travel(program, panel.x, done)
+    invariant stroke.travel_y() == equations.travel(program, panel.y, done)
 
     spec before = network
     proof before.outgrows_as_equations(done)

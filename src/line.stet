@@ -39,7 +39,7 @@ pub fn wire(from: Point, to: Point) -> Setup {
 }
 
 // The pen is within a step of a point that moves evenly along the true line, and exactly on that
-// point if the line is level, upright or at 45°. `off` is that many steps, times `sweeps`.
+// point if the line is level, upright or at 45°. `off` is its distance, times `sweeps`.
 spec fn is_on_course(setup: Setup, to: Point, sweep: Int) -> Bool {
   from = setup.panel.start
   sweeps = Int(setup.panel.sweeps)

@@ -101,7 +101,7 @@ fn run_deck(file: cli.FileOrDash, figures: [Figure]) -> List<Stroke> {
 spec fn is_drawn(stroke: Stroke, figure: Figure) -> Bool {
   match figure {
     :curve(each) => curve.is_drawn(stroke, each.network.program(), each.panel)
-    :outline(each) => stroke.start == each.outline.start
+    :outline(each) => each.outline.is_spanned_by(stroke)
   }
 }
 

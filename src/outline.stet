@@ -17,6 +17,13 @@ pub fn BadPiece.message(self) -> Text {
   }
 }
 
+spec fn Piece.from(self) -> Point {
+  match self {
+    :line(from, _) => from
+    :arc(arc) => arc.from
+  }
+}
+
 fn Piece.to(self) -> Point {
   match self {
     :line(_, to) => to
@@ -26,13 +33,34 @@ fn Piece.to(self) -> Point {
 
 // The curves that draw a piece, in order.
 pub fn Piece.wire(self) -> List<Setup> {
+  claim curve.is_chain(result, @from(), @to())
+
   match self {
     :line(from, to) => [line.wire(from, to)]
     :arc(arc) => arc.wire()
   }
 }
 
+// Runs the piece's curves on the machine, and carries the stroke on with their steps.
+fn Piece.draw(self, edit stroke: Stroke) {
+  proved require stroke.ends_at(@from())
+
+  claim stroke.start == old stroke.start and stroke.ends_at(@to())
+  claim curve.run never failed
+
+  setups = @wire()
+  for done, setup in setups {
+    invariant stroke.ends_at(curve.junction(setups, done, @to()))
+
+    plot = curve.run(setup.panel, setup.network) catch _ { panic("a piece never overflows") }
+    stroke.steps.extend(plot.stroke.steps)
+  }
+}
+
 pub type Outline { pub readonly start: Point, pub readonly pieces: List<Piece> = [] }
+  claim every i, piece in @pieces {
+    piece.from() == if i == 0 { @start } else { @pieces[i - 1].to() }
+  }
 
 pub fn Outline.new(start: Point) -> Outline { Outline { start } }
 
@@ -40,6 +68,11 @@ pub fn Outline.new(start: Point) -> Outline { Outline { start } }
 fn Outline.end(self) -> Point { @pieces.last()?.to() else @start }
 
 pub fn Outline.add_line(edit self, to: Point) fails BadPiece {
+  spec pen = (old self).end()
+  claim succeeds
+    == (to != pen and (to.x - pen.x).abs() <= 1_000_000 and (to.y - pen.y).abs() <= 1_000_000)
+  claim if succeeds { @end() == to }
+
   from = @end()
   if from == to { fail :empty_line }
   if line.step_count(from, to) > max_travel { fail :long_line }
@@ -47,22 +80,27 @@ pub fn Outline.add_line(edit self, to: Point) fails BadPiece {
 }
 
 pub fn Outline.add_arc(edit self, to: Point, around: Point, is_clockwise: Bool) fails BadPiece {
+  claim if succeeds { @end() == to }
+
   arc = Arc { from: @end(), to, around, is_clockwise }
   if arc.flaw() is some(reason) { fail :bad_arc(reason) }
   @pieces.push(:arc(arc))
 }
 
-// Runs each piece's curves on the machine, without lifting the pen between them.
 pub fn Outline.draw(self) -> Stroke {
-  claim if succeeds { curve.run never failed }
+  claim @is_spanned_by(result)
+  claim curve.run never failed
 
   var stroke = Stroke { start: @start }
-  for piece in @pieces {
-    for setup in piece.wire() {
-      plot = curve.run(setup.panel, setup.network) catch _ { panic("a piece never overflows") }
-      stroke.steps.extend(plot.stroke.steps)
-    }
+  for done, piece in @pieces {
+    invariant stroke.ends_at(if done == 0 { @start } else { @pieces[done - 1].to() })
+
+    piece.draw(edit stroke)
   }
 
   stroke
+}
+
+pub spec fn Outline.is_spanned_by(self, stroke: Stroke) -> Bool {
+  stroke.start == @start and stroke.ends_at(@end())
 }

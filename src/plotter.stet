@@ -44,6 +44,10 @@ pub fn bounds(strokes: [Stroke]) -> Bounds {
 pub spec fn Stroke.travel_x(self) -> Int { @steps.sum(step => Int(step.x)) }
 pub spec fn Stroke.travel_y(self) -> Int { @steps.sum(step => Int(step.y)) }
 
+pub spec fn Stroke.ends_at(self, end: Point) -> Bool {
+  @start.x + @travel_x() == end.x and @start.y + @travel_y() == end.y
+}
+
 // How far the pen's last place is from its first, which is (0, 0) if the stroke closes.
 pub fn Stroke.gap(self) -> Point {
   claim result.x == @travel_x() and result.y == @travel_y()
