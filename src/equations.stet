@@ -84,3 +84,20 @@ pub proof fn reversed_travel(program: [Instruction], source: Source, sweep: Int)
 
   claim travel(program, source + 0x80, sweep) == -travel(program, source, sweep)
 }
+
+pub proof fn travel_is_net_pulses(program: [Instruction], source: Source, sweep: Int) {
+  require sweep >= 0
+
+  spec forward = if source < 0x80 {
+    travel(program, source, sweep)
+  } else {
+    -travel(program, source, sweep)
+  }
+
+  claim match program.find_where(unit => unit.number == source % 0x80) {
+    some(at) => forward == net_pulses(program, program[at], sweep)
+    none => forward == if source % 0x80 == 0x7f { sweep } else { 0 }
+  }
+
+  if sweep > 0 { travel_is_net_pulses(program, source, sweep - 1) }
+}
