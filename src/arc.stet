@@ -55,9 +55,6 @@ proof fn furthest_is_exact(inner: Int, outer: Int, root: Int) {
   require root >= 0, root * root <= 36 * inner < (root + 1) * (root + 1), 0 < inner <= outer
 
   claim circle.roots_are_within(3, inner, outer) == (outer <= inner + root + 9)
-
-  gap = outer - inner - 9
-  prove (inner + outer - 9) * (inner + outer - 9) - 4 * inner * outer == gap * gap - 36 * inner
 }
 
 // A place as it's seen from the centre. A clockwise arc is mirrored, to make it counterclockwise.

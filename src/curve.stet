@@ -100,6 +100,7 @@ pub fn run(panel: Panel, take network: Network) -> Plot fails Stopped {
     stroke.add(Step { x: network.pulse(panel.x), y: network.pulse(panel.y) })
   }
 
+  // These tie each motor's travel to its integrator's ledger.
   proof equations.travel_is_net_pulses(program, panel.x, panel.sweeps)
   proof equations.travel_is_net_pulses(program, panel.y, panel.sweeps)
   Plot { stroke, network }

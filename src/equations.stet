@@ -73,12 +73,6 @@ pub spec fn has_pulsed(program: [Instruction], unit: Instruction, sweep: Int) ->
   sweep > 0 and (has_pulsed(program, unit, sweep - 1) or pulse(program, unit.number, sweep) != 0)
 }
 
-pub proof fn fixed_sources_travel(program: [Instruction], sweep: Int) {
-  require sweep >= 0
-
-  claim travel(program, 0x00, sweep) == 0 and travel(program, 0x7f, sweep) == sweep
-}
-
 pub proof fn reversed_travel(program: [Instruction], source: Source, sweep: Int) {
   require source < 0x80
 

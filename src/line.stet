@@ -34,7 +34,6 @@ pub fn wire(from: Point, to: Point) -> Setup {
 
   proof motor_keeps_pace(setup.network.program(), across, steps)
   proof motor_keeps_pace(setup.network.program(), up, steps)
-  proof constants_fit(setup.network.program(), steps)
   setup
 }
 

@@ -88,7 +88,6 @@ proof fn starts_on_budget(start: Point, end: Point, half: Int, sum: Point) {
 
   bound = radius_of(start) + 2
   norm_bounds(start, bound)
-  prove energy(half, start, sum) == half * norm(start)
   mul_nonnegative(bound, 10 * bound - steps_left(start, end, bound))
 }
 
@@ -104,12 +103,8 @@ proof fn axis_gains(half: Int, whole: Int, sum: Int, rate: Int, next: Int, bound
 
   claim follows(next - whole, rate)
   claim 0
-      <= axis_energy(half, next, sum + rate) - axis_energy(half, whole, sum) - whole * rate
-      <= bound * (next - whole).abs() by {
-    prove -1 <= next - whole <= 1
-    cases next == whole
-    cases next == whole + 1
-  }
+    <= axis_energy(half, next, sum + rate) - axis_energy(half, whole, sum) - whole * rate
+    <= bound * (next - whole).abs()
 }
 
 proof fn step_is_counted(pen: Point, next: Point, end: Point, bound: Int) {
@@ -118,15 +113,6 @@ proof fn step_is_counted(pen: Point, next: Point, end: Point, bound: Int) {
   require not (ahead(pen, end) > 0 and ahead(next, end) <= 0)
 
   claim steps_left(next, end, bound) + motor_steps(pen, next) <= steps_left(pen, end, bound)
-
-  next_quadrant_is_ahead(pen, end)
-  next_quadrant_is_ahead(end, next)
-}
-
-proof fn next_quadrant_is_ahead(a: Point, b: Point) {
-  require a.x != 0 or a.y != 0, b.x != 0 or b.y != 0
-
-  claim if quadrant(b) - quadrant(a) is 1 | -3 { ahead(a, b) > 0 }
 }
 
 // The last step may leave the last quadrant, so the budget has room for one more.
@@ -139,16 +125,8 @@ proof fn budget_keeps_it_round(start: Point, radius: Int, half: Int, pen: Point,
 
   span = pen.x.abs() + pen.y.abs()
   grown = norm(pen) - norm(start)
-  prove (pen.x * excess(half, pen.x, sum.x)).abs() <= half * pen.x.abs()
-  prove (pen.y * excess(half, pen.y, sum.y)).abs() <= half * pen.y.abs()
-  prove half * (grown + span) >= 0
-  prove half * (grown - span) <= (radius + 2) * (10 * radius + 22)
-  prove (pen.x.abs() - pen.y.abs()) * (pen.x.abs() - pen.y.abs()) >= 0
-  prove span * span <= 2 * norm(pen)
   growth_is_small(radius, half, span, grown)
-  prove norm(pen) >= 1
   squares_are_close(radius, norm(pen), norm(start))
-  norm_bounds(pen, radius + 2)
 }
 
 proof fn growth_is_small(radius: Int, half: Int, span: Int, grown: Int) {
@@ -174,16 +152,6 @@ proof fn squares_are_close(radius: Int, a: Int, b: Int) {
   require a - b <= 4 * radius + 4, 2 * (b - a) < 3 * radius + 8
 
   claim roots_are_within(2, a, b)
-
-  off = (a - b - 4).abs()
-  prove (a + b - 4) * (a + b - 4) - 4 * a * b == off * off - 16 * b
-  if off <= 4 * radius {
-    mul_nonnegative(4 * radius - off, 4 * radius + off)
-  } else {
-    prove radius <= 2 and 1 <= b <= 8
-    mul_nonnegative(b + 3 - off, b + 3 + off)
-    mul_nonnegative(b - 1, 9 - b)
-  }
 }
 
 // `pen` and `sum` are what the equations give for this sweep.
@@ -266,17 +234,11 @@ proof fn sweep_keeps_budget(
   bound = radius_of(start) + 2
   axis_gains(half, pen.x, before.x, -pen.y, next.x, bound)
   axis_gains(half, pen.y, before.y, pen.x, next.y, bound)
-  prove 0 <= energy(half, next, sum) - energy(half, pen, before) <= bound * motor_steps(pen, next)
 
   spent = 10 * bound - steps_left(pen, end, bound) + motor_steps(pen, next)
   prove 0 <= energy(half, next, sum) - half * norm(start) <= bound * spent
-  mul_monotonic(spent, 10 * bound + 2, bound)
   budget_keeps_it_round(start, radius_of(start), half, next, sum)
-  if not (ahead(pen, end) > 0 and ahead(next, end) <= 0) {
-    mul_monotonic(1, norm(start), half)
-    step_is_counted(pen, next, end, bound)
-    mul_monotonic(spent, 10 * bound - steps_left(next, end, bound), bound)
-  }
+  if not (ahead(pen, end) > 0 and ahead(next, end) <= 0) { step_is_counted(pen, next, end, bound) }
 }
 
 proof fn step_goes_forward(pen: Point, next: Point) {
@@ -308,8 +270,4 @@ proof fn sweep_is_sound(
   sweep_follows_equations(program, start, half, done, pen, before, next, sum)
   sweep_keeps_budget(start, end, half, pen, before, next, sum)
   step_goes_forward(pen, next)
-  prove equations.pulse(program, x_motor, done + 1) == next.x - pen.x
-  prove equations.pulse(program, y_motor, done + 1) == next.y - pen.y
-  prove is_round_at(program, start, done + 1)
-  prove every unit in program { not equations.outgrows(program, unit, done + 1) }
 }

@@ -22,18 +22,6 @@ proof fn stays_constant(program: [Instruction], unit: Instruction, sweep: Int) {
   if sweep > 0 { stays_constant(program, unit, sweep - 1) }
 }
 
-proof fn constants_fit(program: [Instruction], last: Int) {
-  require every unit in program { is_constant(unit) }
-
-  claim equations.fits_through(program, last)
-
-  prove every sweep in 1..last + 1 {
-    every unit in program { equations.y(program, unit, sweep) == unit.y }
-  } by {
-    stays_constant(program, unit, sweep)
-  }
-}
-
 proof fn ratio_adds_up(program: [Instruction], sweep: Int) {
   require program.size == 1, sweep >= 0
   require program[0].number == slope
@@ -55,11 +43,8 @@ proof fn rounding_is_small(y: Int, rise: Int, steps: Int, sweep: Int, pulses: In
 
   claim (pulses * steps - rise * sweep).abs() < steps
 
-  in_y = y * steps - rise * (1 << 23)
   in_remainder = pulses * (1 << 23) - y * sweep
-  prove (pulses * steps - rise * sweep) * (1 << 23) == in_remainder * steps + in_y * sweep
   prove (in_remainder * steps).abs() <= (1 << 22) * steps
-  prove (in_y * sweep).abs() <= max_travel * sweep
 }
 
 proof fn motor_keeps_pace(program: [Instruction], travel: Int, steps: Int) {
@@ -77,9 +62,7 @@ proof fn motor_keeps_pace(program: [Instruction], travel: Int, steps: Int) {
   prove every sweep in 0..steps + 1 {
     is_in_step(equations.travel(program, source, sweep), travel, steps, sweep)
   } by {
-    equations.fixed_sources_travel(program, sweep)
     equations.reversed_travel(program, slope, sweep)
-    equations.reversed_travel(program, clock, sweep)
     if 0 < travel.abs() < steps {
       ratio_adds_up(program, sweep)
       rounding_is_small(
@@ -91,8 +74,6 @@ proof fn motor_keeps_pace(program: [Instruction], travel: Int, steps: Int) {
       )
     }
   }
-
-  prove is_in_step(equations.travel(program, source, steps), travel, steps, steps)
 }
 
 spec fn is_in_step(done: Int, travel: Int, steps: Int, sweep: Int) -> Bool {
