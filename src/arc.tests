@@ -93,3 +93,17 @@ test "a sliver of the largest circle isn't taken for a full turn" {
 test "a half turn that needs a smaller circle isn't taken for a sliver" {
   expect faults_anywhere(around_origin((-36, 2), (34, -1))) == []
 }
+
+test "arcs of the largest circle are true, with their ends 3 steps apart in distance" {
+  expect faults_anywhere(around_origin((999_995, -3162), (each(999_997, 1_000_002), 0))) == []
+}
+
+test "the ruler faults an arc that goes the wrong way, cuts across or skips its turn" {
+  half = around_origin((20, 0), (-20, 0))
+  setup = half.wire()[0]
+  stroke = curve.run(setup.panel, setup.network).stroke
+  expect ruler.arc_fault(stroke, half) is none
+  expect ruler.arc_fault(stroke, Arc { ..half, is_clockwise: true }) is not none
+  expect ruler.arc_fault(stroke, Arc { ..half, around: Point { x: 0, y: 3 } }) is not none
+  expect ruler.arc_fault(Stroke { start: half.from }, Arc { ..half, to: half.from }) is not none
+}
