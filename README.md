@@ -94,20 +94,33 @@ src/equations.stet restates "The machine" as equations over time, with no remain
 - **The warnings.** An integrator's peak is the largest magnitude that its Y really had, and it counts as having pulsed just if it did. From those, it gets the warning that "Scaling" gives, or none, with the right number of unused bits.
 - **Order.** A curve's instructions load as the very same machine in any order.
 - **Words.** A word is accepted exactly when its fields are in range, and decodes to what they say. A curve's words are accepted together exactly when their numbers differ, and they only name integrators that are among them. If not, the word that's blamed really has that fault.
-- **The command.** The SVG writer and the sketch are given each curve's stroke once, in the deck's order. No drawing is written until the whole deck has been accepted and its last curve has run, and none after an overflow.
+- **The command.** The SVG writer and the sketch are given each curve's or outline's stroke once, in the deck's order. No drawing is written until the whole deck has been accepted and its last curve has run, and none after an overflow.
 - **Exit codes.** Once the command line is accepted, it exits with 2 if the deck isn't, with 1 just after an overflow, and with 0 only if writing its output succeeded.
 - Decoding a word, wiring a network and running it can't panic, and a run always ends. It can still run out of memory (see "Speed and size").
 
-The proofs begin once a deck's text has been read into each curve's words and settings, and end at the strokes, the choice of warning, the overflow's details and the miss's x and y.
+For outlines:
+
+- **Dimensions.** A line or an arc is accepted exactly when its dimensions are within the limits of "Outlines".
+- **The ends.** Each piece starts where the last ended, its curves join end to end, and the pen ends exactly on its `to`. None of those curves overflows.
+- **Lines.** The pen stays within 1 step of a line, and exactly on a level, upright or 45° one.
+- **An arc's circle.** Every step goes round the stated way, and the pen's distance from the centre stays within 2 steps of the one that the circle started at.
+
+Those hold whenever wiring a piece finishes. That it always does, without a panic, is only tested.
+
+The proofs begin once a deck's text has been read into each curve's words and settings and each piece's dimensions, and end at the strokes, the choice of warning, the overflow's details and the miss's x and y.
 
 ## What's only tested
-- **Reading a deck's text,** including that each curve gets all of its own words and settings, which line is blamed, and that the pen's sources exist. It's compared with a plain reader on drawn decks, on damaged ones, and on a sample with each of its characters dropped or mistyped. Each has to be read as it says, or refused for a mistake that's really on that line.
+- **Reading a deck's text,** including that each curve or outline gets all of its own words, pieces and settings, which line is blamed, and that the pen's sources exist. It's compared with a plain reader on drawn decks, on damaged ones, and on a sample with each of its characters dropped or mistyped. Each has to be read as it says, or refused for a mistake that's really on that line.
 - **The messages.** On drawn decks, all that `draw` prints is compared with a plain machine that shares only the SVG writer with the program, and nothing with the equations. That covers the wording, the miss's distance, and that every warning and miss is printed.
+- **The rest of an arc's accuracy:** that the circle starts at the right distance and goes the right part of the way round, and that the short lines at its ends stay within 2 steps of the true arc. Every point is measured by trigonometry, on all the smallest arcs and on drawn ones, and again in each corner of the 32-bit range.
+- **What `wire` prints.** On drawn decks, it's read by the plain reader and run on the plain machine. That has to draw every piece truly, and give the drawing that `draw` does. A script compares the two drawings for the largest pieces.
 - **The SVG and the sketch,** which are read back and compared with the pen's path. A large SVG is checked against the limits of libxml2, which many viewers use.
 - **That `-o` spares the deck,** whether it came by name, by a link or on standard input.
-- **The listing,** on one deck that was worked by hand.
+- **The listing,** on one deck that was worked by hand. On drawn decks, it has to equal the listing of what `wire` prints.
 
 Sums of pen positions, for the miss and the outputs, are checked for overflow at run time.
 
 ## Speed and size
 A sweep takes about 3 ns for each integrator, and the longest example runs in 0.02 s. A drawing is held in memory until it's finished, at two bytes for each pen step. The longest run that a card allows takes 35 s with two integrators, and 8 GB if the pen moves in every sweep.
+
+A full turn of the largest arc takes 0.7 s to draw, and 0.1 s to wire or list.
