@@ -80,6 +80,7 @@ pub fn Outline.add_line(edit self, to: Point) fails BadPiece {
 }
 
 pub fn Outline.add_arc(edit self, to: Point, around: Point, is_clockwise: Bool) fails BadPiece {
+  claim succeeds == (Arc { from: (old self).end(), to, around, is_clockwise }.flaw() is none)
   claim if succeeds { @end() == to }
 
   arc = Arc { from: @end(), to, around, is_clockwise }
