@@ -1,18 +1,19 @@
 # Notes
 
 ## Open questions about the spec
-None.
+1. **Should a motor take two steps when both of its sources pulse the same way in one sweep?** It does. The ticket "Let a motor follow two sources" gives it "a step forward if either of its sources pulsed +1", which would be one step for two pulses. That breaks rule 5, which the ticket doesn't name, so the rule is kept in just those sweeps. With one step, a whole arch of the ticket's own cycloid (`flank`, for 1,608 sweeps) would lose 92 of its 628 steps in x. If one step is really meant, rule 5 has to change.
 
 ## Rules that must always hold
 1. Nothing that's added to an integrator is lost or made up: its pulses and its remainder account for all of it, exactly.
 2. A pulse takes effect on the next sweep, never sooner or later.
 3. Shuffling a curve's instructions never changes the drawing, the warnings or which integrator is blamed for an overflow.
 4. A value that outgrows its register stops the run and names the integrator. It never wraps or sticks, and a value that fits never stops the run.
-5. The pen takes one step for each pulse of its two streams, so the drawing and the reported miss are what the machine really did.
+5. The pen takes one step for each pulse of its motors' sources, so the drawing and the reported miss are what the machine really did. Only a +1 and a −1 that reach one motor in the same sweep cancel.
 6. A word means just what its fields say. A deck with a mistake is refused, with its line, and nothing is drawn.
 7. Every accepted piece of an outline ends exactly on its `to` and never overflows, so errors never add up. The pen stays within 1 step of a line, and a level, upright or 45° line has every step alike. On an arc it goes round the stated way, within 2 steps of the band between the distances of the arc's ends from its centre.
 8. The integrators draw every step of an outline: the deck that `wire` prints takes the pen through the same points, in the same order.
-9. A deck that was accepted before there were outlines gives the same drawing, listing, messages and exit code.
+9. A deck that was accepted before there were outlines, or before a motor could have two sources, gives the same drawing, listing, messages and exit code.
+10. Swapping a motor's two sources never changes the drawing or the miss.
 
 ## Other rules
 - The miss is the distance from where the pen went down to where it was lifted, so a wrong number of sweeps adds to it.
@@ -28,6 +29,7 @@ None.
 - An arc keeps its start's distance from the centre, and makes up any difference in its last few steps. Those may lean backward, by less than a step. An arc is just a line if its circle's first step would pass its end.
 - If an arc's last line would start where `at` can't reach, the arc begins with a line of a few steps towards its centre, and goes round from there.
 - An integrator gets at most one warning, and "never emitted a pulse" comes first.
-- A sweep in which both motors move counts as one pen step. A pen that never moves leaves a dot.
+- When both motors move together, that counts as one pen step. In a sweep, they take their first steps together, and then any second steps, so 2 in x and 1 in y is a diagonal step and then a level one. A pen that never moves leaves a dot.
+- A motor may be given the same source twice, which doubles its travel.
 - In the SVG, a stroke of more than 65,536 straight runs is several paths, end to end, and there's a line of spaces after each megabyte or so. Some viewers refuse a large file otherwise.
 - `-o` refuses to replace a file that holds just the deck being drawn, byte for byte, however that deck was given. So it refuses an exact copy too. It replaces any other file, even another deck, so `sed … part.dda | dda draw - -o part.dda` loses part.dda.
