@@ -1,11 +1,11 @@
 // Wires the machine to draw an arc. A circle takes the pen round to the direction of the arc's end,
 // and then a line of a few steps makes up any difference.
 import ./circle { Turn, max_radius, square, x_motor, y_motor }
-import ./curve { Panel, Setup }
+import ./curve { Motor, Panel, Setup }
 import ./equations
 import ./line
 import ./plotter { Point }
-import ./word { Source, reversed }
+import ./word { reversed }
 
 // How much the distances of an arc's ends from its centre may differ.
 const max_spread = 3
@@ -100,8 +100,9 @@ fn Arc.wire_circle(self, turn: Turn) -> Setup {
     equations.reversed_travel(turn.program, y_motor, sweep)
   }
 
-  y: Source = if @is_clockwise { y_motor + reversed } else { y_motor }
-  Setup.new(Panel { x: x_motor, y, start: @place(turn.start), sweeps: turn.sweeps }, turn.program)
+  x = Motor { first: x_motor }
+  y = Motor { first: if @is_clockwise { y_motor + reversed } else { y_motor } }
+  Setup.new(Panel { x, y, start: @place(turn.start), sweeps: turn.sweeps }, turn.program)
 }
 
 // Returns none for a sliver, where a single step would pass the end.

@@ -1,11 +1,32 @@
-// A curve is one run of the machine: a network, and the two of its streams that drive the pen.
+// A curve is one run of the machine: a network, and those of its streams that drive the pen.
 import ./equations
 import ./network { Network, Overflow }
-import ./plotter { Point, Step, Stroke }
-import ./word { Instruction, Source }
+import ./plotter { Drive, Point, Step, Stroke }
+import ./word { Instruction, Source, no_source }
+
+// The sources that one of the pen's motors follows, as its card gives them.
+pub data Motor { first: Source, second: Source? = none }
+
+pub fn Motor.sources(self) -> [Source; 2] { [@first, @second else no_source] }
+
+inline fn Motor.drive(self, network: Network) -> Drive {
+  [first, second] = @sources()
+  network.pulse(first) + network.pulse(second)
+}
+
+// What the equations give for the motor's net pulses in one sweep, and in all the sweeps up to it.
+spec fn Motor.pulses(self, program: [Instruction], sweep: Int) -> Int {
+  equations.pulse(program, @first, sweep)
+    + if @second is some(other) { equations.pulse(program, other, sweep) } else { 0 }
+}
+
+pub spec fn Motor.travel(self, program: [Instruction], sweep: Int) -> Int {
+  equations.travel(program, @first, sweep)
+    + if @second is some(other) { equations.travel(program, other, sweep) } else { 0 }
+}
 
 // The settings of the machine's panel for one curve.
-pub data Panel { x: Source, y: Source, start: Point, sweeps: u32 }
+pub data Panel { x: Motor, y: Motor, start: Point, sweeps: u32 }
 
 // The machine, as the program has wired it for one run.
 pub data Setup { panel: Panel, network: Network }
@@ -22,11 +43,11 @@ pub fn Setup.new(panel: Panel, program: [Instruction]) -> Setup {
 
 // Where the pen is after a sweep.
 pub spec fn Setup.x(self, sweep: Int) -> Int {
-  @panel.start.x + equations.travel(@network.program(), @panel.x, sweep)
+  @panel.start.x + @panel.x.travel(@network.program(), sweep)
 }
 
 pub spec fn Setup.y(self, sweep: Int) -> Int {
-  @panel.start.y + equations.travel(@network.program(), @panel.y, sweep)
+  @panel.start.y + @panel.y.travel(@network.program(), sweep)
 }
 
 // It's ready to run, it never overflows, and it leaves the pen at `end`.
@@ -66,7 +87,7 @@ pub fn run(panel: Panel, take network: Network) -> Plot fails Stopped {
     1 <= sweep <= panel.sweeps and is_first_overflow(program, sweep, overflow)
   }
 
-  // The registers are those of the last sweep, and the pen took each sweep's step, in order.
+  // The registers are those of the last sweep, and the pen took each sweep's steps, in order.
   claim if succeeds {
     result.network.program() == program and result.network.is_after(panel.sweeps)
   }
@@ -80,8 +101,8 @@ pub fn run(panel: Panel, take network: Network) -> Plot fails Stopped {
   }
 
   claim if succeeds {
-    result.stroke.travel_x() == equations.travel(program, panel.x, panel.sweeps)
-      and result.stroke.travel_y() == equations.travel(program, panel.y, panel.sweeps)
+    result.stroke.travel_x() == panel.x.travel(program, panel.sweeps)
+      and result.stroke.travel_y() == panel.y.travel(program, panel.sweeps)
   }
 
   proof network.starts_as_equations()
@@ -90,19 +111,29 @@ pub fn run(panel: Panel, take network: Network) -> Plot fails Stopped {
     invariant network.program() == program and network.is_after(done)
     invariant equations.fits_through(program, done)
     invariant moves(stroke) == path(program, panel, done)
-    invariant stroke.travel_x() == equations.travel(program, panel.x, done)
-    invariant stroke.travel_y() == equations.travel(program, panel.y, done)
+    invariant stroke.travel_x() == panel.x.travel(program, done)
+    invariant stroke.travel_y() == panel.y.travel(program, done)
 
     spec before = network
     proof before.outgrows_as_equations(done)
     network.sweep() catch overflow { fail Stopped { sweep: done + 1, overflow } }
     proof network.follows_equations(before, done)
-    stroke.add(Step { x: network.pulse(panel.x), y: network.pulse(panel.y) })
+
+    // `follow` would do for any curve, but it makes a small network's sweep a fifth slower.
+    if panel.x.second is none and panel.y.second is none {
+      stroke.add(Step { x: network.pulse(panel.x.first), y: network.pulse(panel.y.first) })
+    } else {
+      stroke.follow(panel.x.drive(network), panel.y.drive(network))
+    }
   }
 
-  // These tie each motor's travel to its integrator's ledger.
-  proof equations.travel_is_net_pulses(program, panel.x, panel.sweeps)
-  proof equations.travel_is_net_pulses(program, panel.y, panel.sweeps)
+  // This ties each source's travel to its integrator's ledger.
+  prove every source: Source {
+    equations.travel(program, source, panel.sweeps) == net_pulses(source, panel.sweeps, network)
+  } by {
+    equations.travel_is_net_pulses(program, source, panel.sweeps)
+  }
+
   Plot { stroke, network }
 }
 
@@ -126,24 +157,33 @@ spec data Move { x: Int, y: Int }
 
 spec fn moves(stroke: Stroke) -> [Move] { stroke.steps.map(step => Move { x: step.x, y: step.y }) }
 
-// The pulses of the pen's two sources in each sweep so far, but for the sweeps where neither
-// pulsed.
+// The pen's steps so far. In each sweep, it takes one if either motor has a pulse, and another if
+// either has two.
 spec fn path(program: [Instruction], panel: Panel, sweep: Int) -> [Move] {
   if sweep <= 0 { return [] }
-  earlier = path(program, panel, sweep - 1)
-  x = equations.pulse(program, panel.x, sweep)
-  y = equations.pulse(program, panel.y, sweep)
-  if x == 0 and y == 0 { earlier } else { earlier + [Move { x, y }] }
+  (x, y) = (panel.x.pulses(program, sweep), panel.y.pulses(program, sweep))
+  path(program, panel, sweep - 1) + nth_move(1, x, y) + nth_move(2, x, y)
+}
+
+spec fn nth_move(n: Int, x: Int, y: Int) -> [Move] {
+  if x.abs() < n and y.abs() < n { [] } else { [Move { x: nth_step(n, x), y: nth_step(n, y) }] }
+}
+
+spec fn nth_step(n: Int, pulses: Int) -> Int {
+  if pulses.abs() >= n { pulses.sign() } else { 0 }
+}
+
+// No pulse of either source is lost or made up.
+spec fn is_net_pulses(travel: Int, motor: Motor, sweeps: Int, after: Network) -> Bool {
+  travel
+    == net_pulses(motor.first, sweeps, after)
+      + if motor.second is some(other) { net_pulses(other, sweeps, after) } else { 0 }
 }
 
 // This doesn't use the equations. An integrator's net pulses are those in its own ledger.
-spec fn is_net_pulses(travel: Int, source: Source, sweeps: Int, after: Network) -> Bool {
-  forward = if source < 0x80 { travel } else { -travel }
-  match source % 0x80 {
-    0x00 => forward == 0
-    0x7f => forward == sweeps
-    else => every each in after.integrators {
-      if each.instruction.number == source % 0x80 { forward == each.ledger.pulses }
-    }
-  }
+spec fn net_pulses(source: Source, sweeps: Int, after: Network) -> Int {
+  sign = if source < 0x80 { 1 } else { -1 }
+  if source % 0x80 == 0x7f { return sign * sweeps }
+  at = after.integrators.find_where(each => each.instruction.number == source % 0x80) else return 0
+  sign * after.integrators[at].ledger.pulses
 }

@@ -1,13 +1,17 @@
 import math { tau }
 import random
 import ./deck
-import ./drawn { any_source, any_word }
+import ./drawn { any_motor, any_word }
 import ./model { Outcome }
 
 const spiral_deck: Str = embed "../examples/spiral.dda"
 
-fn outcome(words: [u64], x: Source, y: Source, sweeps: u32) -> Outcome {
-  panel = Panel { x, y, start: Point { x: 0, y: 0 }, sweeps }
+fn motor(sources: [Int]) -> Motor {
+  Motor { first: u8(sources[0]), second: sources.get(1).map(source => u8(source)) }
+}
+
+fn outcome(words: [u64], x: [Int], y: [Int], sweeps: u32) -> Outcome {
+  panel = Panel { x: motor(x), y: motor(y), start: Point { x: 0, y: 0 }, sweeps }
   loaded = Network.new(words.map(each => word.decode(each)))
   plot = run(panel, loaded) catch e {
     return :overflowed(e.sweep, e.overflow.instruction.number, e.overflow.y)
@@ -21,26 +25,44 @@ test "any network, in any order, does what the plain machine does" (seed: u32) {
   rng.shuffle(edit shuffled)
   numbers = shuffled[..1 + rng.below(if rng.below(10) == 0 { 126 } else { 6 })]
   var words = numbers.map(number => any_word(edit rng, number, numbers))
-  x = any_source(edit rng, numbers)
-  y = any_source(edit rng, numbers)
+  x = any_motor(edit rng, numbers)
+  y = any_motor(edit rng, numbers)
   sweeps = u32(rng.below(300))
 
   expected = model.run(words, x, y, sweeps)
   expect outcome(words, x, y, sweeps) == expected
   rng.shuffle(edit words)
   expect outcome(words, x, y, sweeps) == expected
+  expect outcome(words, x.reversed(), y, sweeps) == expected
+  expect outcome(words, x, y.reversed(), sweeps) == expected
+}
+
+test "a motor follows whichever of its sources pulses, and opposite pulses cancel" {
+  // 01 pulses in sweeps 2 and 6, and 02 in sweep 4.
+  words: List<u64> = [0x01_02_7f_00_00_000001, 0x02_03_7f_00_00_000001]
+  expect outcome(words, [0x01, 0x82], [0x00, 0x02], 6) == :drew([(1, 0), (-1, 1), (1, 0)])
+  expect outcome(words, [0x7f, 0x81], [0x01], 3) == :drew([(1, 0), (0, 1), (1, 0)])
+  expect outcome(words, [0x81, 0x01], [0x7f, 0xff], 50) == :drew([])
+}
+
+test "two like pulses in one sweep are two steps, so neither is lost" {
+  words: List<u64> = [0x01_02_7f_00_00_000001]
+  expect outcome(words, [0x7f, 0x01], [0x00], 2) == :drew([(1, 0), (1, 0), (1, 0)])
+  expect outcome(words, [0x81, 0x81], [0x01], 2) == :drew([(-1, 1), (-1, 0)])
+  expect outcome([], [0x7f], [0xff, 0xff], 1) == :drew([(1, -1), (0, -1)])
+  expect outcome([], [0x7f, 0x7f], [0xff, 0xff], 1) == :drew([(1, -1), (1, -1)])
 }
 
 test "a constant against the clock is a straight line, to the last sweep's pulse" {
-  expect outcome([0x01_02_7f_00_00_800002], 0x7f, 0x01, 4)
+  expect outcome([0x01_02_7f_00_00_800002], [0x7f], [0x01], 4)
     == :drew([(1, 0), (1, -1), (1, 0), (1, -1)])
 }
 
 test "two integrators draw a circle" {
   // 01 holds -y and emits dx, and 02 holds x and emits dy. A turn takes 2π × 1024 sweeps.
   words: List<u64> = [0x01_0a_7f_82_00_000000, 0x02_0a_7f_01_00_000320]
-  drawn = outcome(words, 0x01, 0x02, 6434)
-  expect drawn == model.run(words, 0x01, 0x02, 6434)
+  drawn = outcome(words, [0x01], [0x02], 6434)
+  expect drawn == model.run(words, [0x01], [0x02], 6434)
 
   :drew(steps) = drawn else panic("the circle overflowed")
   var x = 800, y = 0
@@ -54,9 +76,9 @@ test "two integrators draw a circle" {
 }
 
 test "a run stops in the sweep where a value outgrows its register, and not before" {
-  expect outcome([0x03_04_00_7f_00_000000], 0x00, 0x00, 15) == :drew([])
-  expect outcome([0x03_04_00_7f_00_000000], 0x00, 0x00, 16) == :overflowed(16, 3, 16)
-  expect outcome([0x7e_17_7f_ff_ff_fffffc], 0x00, 0x7e, 9) == :overflowed(2, 126, -8_388_608)
+  expect outcome([0x03_04_00_7f_00_000000], [0x00], [0x00], 15) == :drew([])
+  expect outcome([0x03_04_00_7f_00_000000], [0x00], [0x00], 16) == :overflowed(16, 3, 16)
+  expect outcome([0x7e_17_7f_ff_ff_fffffc], [0x00], [0x7e], 9) == :overflowed(2, 126, -8_388_608)
 }
 
 test "the example spiral stays near the true curve, for all of its eight turns" {

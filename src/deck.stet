@@ -12,7 +12,7 @@
 //   arc to=-400,0 around=0,0 ccw
 must only panic explicitly
 
-import ./curve { Panel, Setup }
+import ./curve { Motor, Panel, Setup }
 import ./network { Network, WiringFault }
 import ./outline { BadPiece, Outline }
 import ./plotter { Point }
@@ -125,7 +125,7 @@ pub fn Figure.each_curve<E>(self, visit: fn(Curve) fails E) {
 // Writes a curve's card and its words, as `parse` would read them back.
 pub fn Curve.spell(self) -> Text {
   Panel { x, y, start, sweeps } = @panel
-  var text = "curve {@name} x={word.label(x)} y={word.label(y)} at={start.x},{start.y}"
+  var text = "curve {@name} x={word.label(x.first)} y={word.label(y.first)} at={start.x},{start.y}"
   text.add(" sweeps={sweeps}{if @is_closed { " closed" } else { "" }}\n")
   for integrator in @network.integrators { text.add("{word.spell(integrator.instruction)}\n") }
   text
@@ -181,7 +181,7 @@ fn parse_curve(card: Line, words: [Line]) -> Curve fails Mistake {
 
   instructions = words.map(line => parse_instruction(line))
   wired = Network.new(instructions) catch e { fail words[e.at].mistake(:miswired(e.fault)) }
-  for source in [panel.x, panel.y] {
+  for source in [panel.x.first, panel.y.first] {
     if network.missing_emitter(instructions, source) is some(number) {
       fail card.mistake(:miswired(:missing(number)))
     }
@@ -226,12 +226,13 @@ fn parse_card(keyword: Keyword, card: Line) -> (Text, Settings) fails Problem {
 }
 
 const origin = Point { x: 0, y: 0 }
+const idle = Motor { first: word.no_source }
 
 // The settings of a card or a piece. `seen` has those that were given.
 data Settings {
   seen: List<Setting> = [],
-  x: Source = 0,
-  y: Source = 0,
+  x: Motor = idle,
+  y: Motor = idle,
   sweeps: u32 = 0,
   at: Point = origin,
   to: Point = origin,
@@ -250,8 +251,8 @@ fn parse_settings(keyword: Keyword, parts: [Str]) -> Settings fails Problem {
     given.seen.push(setting)
 
     match (setting, text) {
-      (:x, some(value)) => given.x = parse_source(value) else fail :bad_setting(setting)
-      (:y, some(value)) => given.y = parse_source(value) else fail :bad_setting(setting)
+      (:x, some(value)) => given.x = parse_motor(setting, value)
+      (:y, some(value)) => given.y = parse_motor(setting, value)
       (:sweeps, some(value)) => given.sweeps = parse_count(value) else fail :bad_setting(setting)
       (:at, some(value)) => given.at = parse_point(value) else fail :bad_setting(setting)
       (:to, some(value)) => given.to = parse_point(value) else fail :bad_setting(setting)
@@ -268,6 +269,10 @@ fn parse_settings(keyword: Keyword, parts: [Str]) -> Settings fails Problem {
   }
 
   given
+}
+
+fn parse_motor(setting: Setting, text: Str) -> Motor fails Problem {
+  Motor { first: parse_source(text) else fail :bad_setting(setting) }
 }
 
 fn parse_source(text: Str) -> Source? {

@@ -22,14 +22,25 @@ test "a deck with every part of the format" {
   [:curve(rim), :curve(rule)] = curves else panic("expected two curves")
 
   expect rim.name == "rim" and rim.line == 2 and rim.is_closed
-  expect rim.panel == Panel { x: 0x01, y: 0x82, start: Point { x: -800, y: 15 }, sweeps: 6434 }
+  expect rim.panel == Panel {
+    x: Motor { first: 0x01 },
+    y: Motor { first: 0x82 },
+    start: Point { x: -800, y: 15 },
+    sweeps: 6434,
+  }
+
   expect rim.network.integrators.map(each => each.instruction) == [
     Instruction { number: 1, length: 10, dx: 0x7f, dy: [0x82, 0], y: -1 },
     Instruction { number: 2, length: 10, dx: 0x7f, dy: [0x01, 0], y: 800 },
   ]
 
   expect rule.name == "rule_2-b" and not rule.is_closed and rule.network.integrators.is_empty()
-  expect rule.panel == Panel { x: 0x7f, y: 0xff, start: Point { x: 0, y: 0 }, sweeps: 0xffff_ffff }
+  expect rule.panel == Panel {
+    x: Motor { first: 0x7f },
+    y: Motor { first: 0xff },
+    start: Point { x: 0, y: 0 },
+    sweeps: 0xffff_ffff,
+  }
 }
 
 test "a mistake in a word is refused, with its line" {
@@ -173,8 +184,8 @@ fn curve_as_card(read: Curve) -> Card {
   Card {
     name: read.name,
     line: read.line,
-    x: panel.x,
-    y: panel.y,
+    x: panel.x.first,
+    y: panel.y.first,
     at: (panel.start.x, panel.start.y),
     sweeps: panel.sweeps,
     is_closed: read.is_closed,

@@ -15,6 +15,11 @@ pub fn any_source(edit rng: random.Rng, numbers: [Int]) -> u8 {
   u8(stream + 0x80 * rng.below(2))
 }
 
+// The one or two sources of a motor.
+pub fn any_motor(edit rng: random.Rng, numbers: [Int]) -> List<Int> {
+  List.filled_by(1 + rng.below(2), _ => Int(any_source(edit rng, numbers)))
+}
+
 // Most registers are short, so that they pulse often and some runs overflow.
 pub fn any_word(edit rng: random.Rng, number: Int, numbers: [Int]) -> u64 {
   length = if rng.below(8) == 0 { 1 + rng.below(23) } else { 5 + rng.below(5) }

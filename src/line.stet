@@ -2,7 +2,7 @@
 // and an integrator that holds the slope drives the other.
 part proofs/line
 
-import ./curve { Panel, Setup }
+import ./curve { Motor, Panel, Setup }
 import ./equations
 import ./plotter { Point }
 import ./word { Instruction, Source, clock, max_length, no_source, reversed }
@@ -25,7 +25,8 @@ pub fn wire(from: Point, to: Point) -> Setup {
 
   (across, up) = (to.x - from.x, to.y - from.y)
   (rise, steps) = (min(across.abs(), up.abs()), step_count(from, to))
-  panel = Panel { x: drive(across, steps), y: drive(up, steps), start: from, sweeps: u32(steps) }
+  (x, y) = (Motor { first: drive(across, steps) }, Motor { first: drive(up, steps) })
+  panel = Panel { x, y, start: from, sweeps: u32(steps) }
   setup = if 0 < rise < steps {
     Setup.new(panel, [ratio(rise, steps)])
   } else {

@@ -6,7 +6,7 @@ pub fn describe(curve: Curve) -> Text {
   panel = curve.panel
   sweeps = Int(panel.sweeps).with_noun("sweep", "sweeps")
   var text = "{curve.name}: {sweeps} from ({panel.start.x}, {panel.start.y})"
-  text.add(", pen x {streams([panel.x])}, y {streams([panel.y])}")
+  text.add(", pen x {streams(panel.x.sources())}, y {streams(panel.y.sources())}")
   text.add(if curve.is_closed { ", closed\n" } else { "\n" })
   for integrator in curve.network.integrators { text.add("  {row(integrator.instruction)}\n") }
   text

@@ -190,7 +190,8 @@ fn plain_outline(card: Card, edit printed: List<Card>) -> List<(Int, Int)> {
     while steps.size == first or pen != piece.to {
       part = printed.remove(0)
       expect part.name == "{card.name}-{i + 1}" and part.at == pen and not part.is_closed
-      :drew(more) = model.run(part.words, part.x, part.y, part.sweeps) else panic("it overflowed")
+      :drew(more) =
+        model.run(part.words, [part.x], [part.y], part.sweeps) else panic("it overflowed")
       pen = (pen.0 + more.sum(step => step.0), pen.1 + more.sum(step => step.1))
       steps += more
     }
@@ -227,7 +228,7 @@ fn plain_draw(cards: [Card], take printed: List<Card>) -> CommandResult {
     }
 
     expect Card { ..printed.remove(0), line: card.line } == card
-    (outcome, usage) = model.run_with_usage(card.words, card.x, card.y, card.sweeps)
+    (outcome, usage) = model.run_with_usage(card.words, [card.x], [card.y], card.sweeps)
     match outcome {
       :overflowed(sweep, number, y) => {
         word = card.words.first_where(each => byte(each, 0) == number) else panic("no such word")

@@ -18,13 +18,19 @@ fn pulse_of(source: Int, pulses: Map<Int, Int>) -> Int {
   if source == 0x7f { 1 } else { pulses.get(source) else 0 }
 }
 
-pub fn run(words: [u64], x: Int, y: Int, sweeps: Int) -> Outcome {
+// A motor's steps in one sweep: one for each pulse, unless there are opposite ones, which cancel.
+fn steps_of(sources: [Int], pulses: Map<Int, Int>) -> List<Int> {
+  heard = sources.map(source => pulse_of(source, pulses)).filter(pulse => pulse != 0)
+  if heard.has(1) and heard.has(-1) { [] } else { heard }
+}
+
+pub fn run(words: [u64], x: [Int], y: [Int], sweeps: Int) -> Outcome {
   run_with_usage(words, x, y, sweeps).0
 }
 
 // It keeps no remainder. An integrator's pulses so far are its whole sum, divided by a pulse's
 // worth and rounded to the nearest, so the real machine only agrees if it loses nothing.
-pub fn run_with_usage(words: [u64], x: Int, y: Int, sweeps: Int) -> (Outcome, List<Usage>) {
+pub fn run_with_usage(words: [u64], x: [Int], y: [Int], sweeps: Int) -> (Outcome, List<Usage>) {
   var ys = words.map(word => starting_y(word))
   var usage = ys.map(start => Usage { peak: start.abs() })
   var sums = List.filled(words.size, 0), counts = List.filled(words.size, 0)
@@ -44,8 +50,8 @@ pub fn run_with_usage(words: [u64], x: Int, y: Int, sweeps: Int) -> (Outcome, Li
     }
 
     if outgrown.min() is some((number, value)) { return (:overflowed(sweep, number, value), usage) }
-    step = (pulse_of(x, pulses), pulse_of(y, pulses))
-    if step != (0, 0) { steps.push(step) }
+    (across, up) = (steps_of(x, pulses), steps_of(y, pulses))
+    for i in 0..max(across.size, up.size) { steps.push((across.get(i) else 0, up.get(i) else 0)) }
     previous = pulses
   }
 

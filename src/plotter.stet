@@ -6,6 +6,9 @@ pub data Point { x: Int, y: Int }
 
 pub data Step { x: Pulse, y: Pulse }
 
+// The net pulses that a motor's sources deliver in one sweep.
+pub type Drive = i8 where -2 <= it <= 2
+
 // The smallest rectangle around some ink. Both corners are inside it.
 pub data Bounds { low: Point, high: Point }
 
@@ -15,6 +18,13 @@ pub data Stroke { start: Point, steps: List<Step> = [] }
 
 pub inline fn Stroke.add(edit self, step: Step) {
   if step.x != 0 or step.y != 0 { @steps.push(step) }
+}
+
+// The motors take their first steps together, and then any second ones.
+pub inline fn Stroke.follow(edit self, x: Drive, y: Drive) {
+  first = Step { x: x.clamp(-1, 1), y: y.clamp(-1, 1) }
+  @add(first)
+  @add(Step { x: x - first.x, y: y - first.y })
 }
 
 // Calls `visit` with each place that the pen was at, from first to last.
