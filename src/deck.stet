@@ -49,6 +49,7 @@ pub type Problem =
   | missing_setting(Keyword, Setting)
   | repeated_setting(Keyword, Setting)
   | bad_setting(Setting)
+  | bad_join(Setting)
 
 // What begins a card or a piece, and what messages call it.
 pub table Keyword | any_one: Str        | this_one: Str {
@@ -100,6 +101,7 @@ pub fn Problem.message(self) -> Text {
     :missing_setting(keyword, setting) => "{keyword.this_one} needs {setting.usage}"
     :repeated_setting(keyword, setting) => "{keyword.this_one} sets {setting.name} twice"
     :bad_setting(setting) => "expected {setting.usage}"
+    :bad_join(setting) => "{setting.name} takes one source, or two that are joined by +"
   }
 }
 
@@ -125,10 +127,15 @@ pub fn Figure.each_curve<E>(self, visit: fn(Curve) fails E) {
 // Writes a curve's card and its words, as `parse` would read them back.
 pub fn Curve.spell(self) -> Text {
   Panel { x, y, start, sweeps } = @panel
-  var text = "curve {@name} x={word.label(x.first)} y={word.label(y.first)} at={start.x},{start.y}"
+  var text = "curve {@name} x={spell_motor(x)} y={spell_motor(y)} at={start.x},{start.y}"
   text.add(" sweeps={sweeps}{if @is_closed { " closed" } else { "" }}\n")
   for integrator in @network.integrators { text.add("{word.spell(integrator.instruction)}\n") }
   text
+}
+
+fn spell_motor(motor: Motor) -> Text {
+  first = word.label(motor.first)
+  if motor.second is some(second) { "{first}+{word.label(second)}" } else { first }
 }
 
 // A line that has more than a comment, split at its spaces.
@@ -181,7 +188,7 @@ fn parse_curve(card: Line, words: [Line]) -> Curve fails Mistake {
 
   instructions = words.map(line => parse_instruction(line))
   wired = Network.new(instructions) catch e { fail words[e.at].mistake(:miswired(e.fault)) }
-  for source in [panel.x.first, panel.y.first] {
+  for source in [panel.x, panel.y].flat_map(motor => motor.sources()) {
     if network.missing_emitter(instructions, source) is some(number) {
       fail card.mistake(:miswired(:missing(number)))
     }
@@ -272,7 +279,11 @@ fn parse_settings(keyword: Keyword, parts: [Str]) -> Settings fails Problem {
 }
 
 fn parse_motor(setting: Setting, text: Str) -> Motor fails Problem {
-  Motor { first: parse_source(text) else fail :bad_setting(setting) }
+  parts = text.split('+').list()
+  if parts.size > 2 or (parts.size == 2 and parts.has("")) { fail :bad_join(setting) }
+
+  sources = parts.map(part => parse_source(part) else fail Problem.bad_setting(setting))
+  Motor { first: sources[0], second: sources.get(1) }
 }
 
 fn parse_source(text: Str) -> Source? {

@@ -92,6 +92,24 @@ test "a mistake on a card is refused" {
   }
 }
 
+test "a motor takes one source or two, and each is checked" {
+  for value in ["7F+FF+00", "7F++00", "7F+", "+7F", "+", "7F+00+", "7F+ 00"] {
+    expect complaint("\ncurve c x={value} y=00 sweeps=1")
+      == "2: x takes one source, or two that are joined by +"
+  }
+
+  for value in ["", "7F+0", "0+7F", "7F+100", "0g+7F", "7F+-1", "7F-00"] {
+    expect complaint("curve c x=00 y={value} sweeps=1")
+      == "1: expected y=SOURCE, with two hexadecimal digits"
+  }
+
+  for motors in ["x=03+7F y=00", "x=7F+83 y=00", "x=00 y=83+00", "x=00+00 y=00+03"] {
+    expect complaint("curve c {motors} sweeps=1") == "1: this curve has no integrator 03"
+  }
+
+  expect complaint("curve c x=7F + 00 y=00 sweeps=1") == "1: a card has no setting \"+\""
+}
+
 test "a piece or a word that's out of place is refused, with its line" {
   stray = "a line or an arc must be in an outline"
   expect complaint("\nline to=1,1") == "2: {stray}"
@@ -184,13 +202,17 @@ fn curve_as_card(read: Curve) -> Card {
   Card {
     name: read.name,
     line: read.line,
-    x: panel.x.first,
-    y: panel.y.first,
+    x: as_sources(panel.x),
+    y: as_sources(panel.y),
     at: (panel.start.x, panel.start.y),
     sweeps: panel.sweeps,
     is_closed: read.is_closed,
     words,
   }
+}
+
+fn as_sources(motor: Motor) -> List<Int> {
+  if motor.second is some(second) { [motor.first, second] } else { [motor.first] }
 }
 
 fn as_fault(problem: Problem) -> Fault {
@@ -209,6 +231,7 @@ fn as_fault(problem: Problem) -> Fault {
       | :missing_setting(_, _)
       | :repeated_setting(_, _)
       | :bad_setting(_)
+      | :bad_join(_)
       | :no_single_direction => :wrong_card
   }
 }
@@ -236,6 +259,8 @@ const sample = """
   curve b sweeps=0 at=2147483647,-2147483648 y=7F x=83
   03 0A 02 03 82 8003FF
   02 04 00 00 00 800000
+  curve c x=81+7f y=00+01 sweeps=1
+  01 01 00 00 00 000000
   """
 
 test "a deck with any one slip is read as it says, or refused at a line that's wrong" {

@@ -5,7 +5,7 @@ import ./arc { Arc }
 import ./plain_reader { Card, Piece }
 import ./plotter { Point, Step, Stroke }
 
-pub fn any_source(edit rng: random.Rng, numbers: [Int]) -> u8 {
+fn any_source(edit rng: random.Rng, numbers: [Int]) -> u8 {
   stream = match rng.below(5) {
     0 => 0x00
     1 => 0x7f
@@ -93,8 +93,8 @@ fn any_card(edit rng: random.Rng, line: Int) -> Card {
   Card {
     name: one_of(edit rng, ["a", "Rim-2_b", "curve", "closed", "01"]),
     line,
-    x: any_source(edit rng, streams),
-    y: any_source(edit rng, streams),
+    x: any_motor(edit rng, streams),
+    y: any_motor(edit rng, streams),
     at: if rng.below(3) == 0 { (0, 0) } else { (rng.between(-99, 99), rng.between(-99, 99)) },
     sweeps: rng.below(if rng.below(4) == 0 { 3 } else { 100 }),
     is_closed: rng.below(2) == 0,
@@ -128,8 +128,8 @@ fn spell_piece(edit rng: random.Rng, piece: Piece) -> Text {
 
 fn spell_card(edit rng: random.Rng, card: Card) -> Text {
   var settings: List<Text> = [
-    "x={any_case(edit rng, card.x.hex(2))}",
-    "y={any_case(edit rng, card.y.hex(2))}",
+    "x={spell_motor(edit rng, card.x)}",
+    "y={spell_motor(edit rng, card.y)}",
     "sweeps={card.sweeps.zero_pad(rng.below(4))}",
   ]
   if not card.pieces.is_empty() { settings.clear() }
@@ -138,6 +138,10 @@ fn spell_card(edit rng: random.Rng, card: Card) -> Text {
 
   keyword = if card.pieces.is_empty() { "curve" } else { "outline" }
   spell_settings(edit rng, "{keyword} {card.name}", settings)
+}
+
+fn spell_motor(edit rng: random.Rng, sources: [Int]) -> Text {
+  sources.map(source => any_case(edit rng, source.hex(2))).join("+")
 }
 
 fn spell_settings(edit rng: random.Rng, start: Str, take settings: List<Text>) -> Text {

@@ -190,8 +190,7 @@ fn plain_outline(card: Card, edit printed: List<Card>) -> List<(Int, Int)> {
     while steps.size == first or pen != piece.to {
       part = printed.remove(0)
       expect part.name == "{card.name}-{i + 1}" and part.at == pen and not part.is_closed
-      :drew(more) =
-        model.run(part.words, [part.x], [part.y], part.sweeps) else panic("it overflowed")
+      :drew(more) = model.run(part.words, part.x, part.y, part.sweeps) else panic("it overflowed")
       pen = (pen.0 + more.sum(step => step.0), pen.1 + more.sum(step => step.1))
       steps += more
     }
@@ -228,7 +227,7 @@ fn plain_draw(cards: [Card], take printed: List<Card>) -> CommandResult {
     }
 
     expect Card { ..printed.remove(0), line: card.line } == card
-    (outcome, usage) = model.run_with_usage(card.words, [card.x], [card.y], card.sweeps)
+    (outcome, usage) = model.run_with_usage(card.words, card.x, card.y, card.sweeps)
     match outcome {
       :overflowed(sweep, number, y) => {
         word = card.words.first_where(each => byte(each, 0) == number) else panic("no such word")
@@ -337,5 +336,133 @@ test "a mistake in a later outline is found before anything runs or is printed" 
     input = "{runaway}outline edge\nline to=100,0\n01 0A 7F 00 00 000001\n"
     expect run_command(each("draw -", "show -", "list -", "wire -"), input: input)
       == CommandResult { exit_code: 2, stderr: "-:5: an instruction word can't be in an outline\n" }
+  })
+}
+
+test "a motor stands still in a sweep where its sources cancel" with scenarios {
+  with_decks(() => {
+    input = """
+      curve stairs x=7F+81 y=01 sweeps=8
+      01 02 7F 00 00 000001
+      """
+    stdout = """
+      <svg xmlns="http://www.w3.org/2000/svg" width="10.6mm" height="10.2mm" viewBox="-50 -52 106 102">
+      <rect x="-50" y="-52" width="106" height="102" fill="white"/>
+      <g fill="none" stroke="black" stroke-width="3" stroke-linecap="round" stroke-linejoin="round">
+      <path d="M0,0 l0,0
+      1,0 0,-1 3,0 0,-1 2,0"/>
+      </g>
+      </svg>
+
+      """
+    expect run_command("draw -", input: input) == CommandResult { stdout }
+  })
+}
+
+test "a motor takes a step for a pulse of either source" with scenarios {
+  with_decks(() => {
+    input = """
+      curve lean x=01+02 y=00+FF at=10,20 sweeps=16 closed
+      01 02 7F 00 00 000001  # pulses in sweeps 2, 6, 10 and 14
+      02 03 7F 00 00 000001  # in sweeps 4 and 12
+      """
+    stdout = """
+      <svg xmlns="http://www.w3.org/2000/svg" width="10.6mm" height="11.6mm" viewBox="-40 -70 106 116">
+      <rect x="-40" y="-70" width="106" height="116" fill="white"/>
+      <g fill="none" stroke="black" stroke-width="3" stroke-linecap="round" stroke-linejoin="round">
+      <path d="M10,-20 l0,0
+      0,1 1,1 0,1 1,1 0,1 1,1 0,3 1,1 0,1 1,1 0,1 1,1 0,2"/>
+      </g>
+      </svg>
+
+      """
+    stderr = "-:1: lean: misses closing by 17.09 steps (x +6, y -16), after 16 pen steps\n"
+    expect run_command("draw -", input: input) == CommandResult { stdout, stderr }
+  })
+}
+
+test "motors whose sources always cancel leave a dot" with scenarios {
+  with_decks(() => {
+    input = """
+      curve still x=81+01 y=7F+FF at=3,4 sweeps=50 closed
+      01 03 7F 00 00 000005
+      """
+    stdout = """
+      <svg xmlns="http://www.w3.org/2000/svg" width="10.0mm" height="10.0mm" viewBox="-47 -54 100 100">
+      <rect x="-47" y="-54" width="100" height="100" fill="white"/>
+      <g fill="none" stroke="black" stroke-width="3" stroke-linecap="round" stroke-linejoin="round">
+      <path d="M3,-4 l0,0"/>
+      </g>
+      </svg>
+
+      """
+    stderr = "-:1: still: closes exactly, after 0 pen steps\n"
+    expect run_command("draw -", input: input) == CommandResult { stdout, stderr }
+  })
+}
+
+test "a cycloid's miss has every pulse of its roll and its wheel, in either order" with scenarios {
+  with_decks(() => {
+    x = each("03+81", "81+03")
+    words = "01 08 7F 02 00 000064\n02 08 7F 81 00 000000\n03 08 7F 00 00 000064\n"
+    flank = "curve flank x={x} y=82 sweeps=400 closed\n{words}"
+    stderr = "-:1: flank: misses closing by 113.74 steps (x +56, y +99), after 208 pen steps\n"
+    expect run_command("draw - -o flank.svg", input: flank) == CommandResult { stderr }
+
+    // In a whole arch, the wheel rolls 2π × 100 steps. Both sources pulse +1 in 92 of its sweeps.
+    arch = "curve arch x={x} y=82 sweeps=1608 closed\n{words}"
+    expect run_command("draw -", input: arch).stderr.contains("(x +628, y ")
+  })
+}
+
+test "list shows a motor's sources as it does a word's dy" with scenarios {
+  with_decks(() => {
+    input = """
+      curve flank x=03+81 y=82 sweeps=400 closed
+      01 08 7F 02 00 000064
+      02 08 7F 81 00 000000
+      03 08 7F 00 00 000064
+      curve post x=00+80 y=00+FF at=5,5 sweeps=9
+      """
+    stdout = """
+      flank: 400 sweeps from (0, 0), pen x +03 -01, y -02, closed
+        01  Y 100/256           dx +clock  dy +02
+        02  Y 0/256             dx +clock  dy -01
+        03  Y 100/256           dx +clock  dy none
+      post: 9 sweeps from (5, 5), pen x none, y -clock
+
+      """
+    expect run_command("list -", input: input) == CommandResult { stdout }
+  })
+}
+
+test "wire prints both of a motor's sources in order, even if one is none" with scenarios {
+  with_decks(() => {
+    input = """
+      curve ramp y=0b+00 x=ff+0b sweeps=40
+      0b 03 7f 00 00 000003
+      outline base
+      line to=-25,0
+      """
+    stdout = """
+      curve ramp x=FF+0B y=0B+00 at=0,0 sweeps=40
+      0B 03 7F 00 00 000003
+      curve base-1 x=FF y=00 at=0,0 sweeps=25
+
+      """
+    expect run_command("wire -", input: input) == CommandResult { stdout }
+  })
+}
+
+test "a missing second source or a third one is a mistake on the card's line" with scenarios {
+  with_decks(() => {
+    word = "01 02 7F 00 00 000001\n"
+    missing = "curve base x=7F y=00 sweeps=10\ncurve ramp x=7F y=01+83 sweeps=8\n{word}"
+    expect run_command("draw -", input: missing)
+      == CommandResult { exit_code: 2, stderr: "-:2: this curve has no integrator 03\n" }
+
+    third = "# one source too many\ncurve ramp x=7F+81+00 y=01 sweeps=8\n{word}"
+    stderr = "-:2: x takes one source, or two that are joined by +\n"
+    expect run_command("draw -", input: third) == CommandResult { exit_code: 2, stderr }
   })
 }

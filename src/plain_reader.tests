@@ -8,8 +8,8 @@ pub data Piece { to: (Int, Int), around: (Int, Int)? = none, is_clockwise: Bool 
 pub data Card {
   name: Text,
   line: Int,
-  x: Int = 0,
-  y: Int = 0,
+  x: List<Int> = [],
+  y: List<Int> = [],
   at: (Int, Int) = (0, 0),
   sweeps: Int = 0,
   is_closed: Bool = false,
@@ -128,7 +128,7 @@ fn Reading.add_curve(edit self, lines: [(Int, List<Text>)]) {
 
   (card_line, card_parts) = lines[0]
   if card_of(card_line, card_parts) is some(card) {
-    sources += [(card_line, card.x), (card_line, card.y)]
+    for source in card.x + card.y { sources.push((card_line, source)) }
     @cards.push(Card { ..card, words: words.map(((_, word)) => word).sorted() })
   } else {
     @faults.push((card_line, :wrong_card))
@@ -207,8 +207,8 @@ fn card_of(line: Int, parts: [Text]) -> Card? {
     if given.has(pieces[0]) { return none }
     given.add(pieces[0])
     match pieces[..] {
-      ["x", value] if value.size == 2 => card.x = try number_of(value, 16, 0xff)
-      ["y", value] if value.size == 2 => card.y = try number_of(value, 16, 0xff)
+      ["x", value] => card.x = try sources_of(value)
+      ["y", value] => card.y = try sources_of(value)
       ["at", value] => card.at = try place_of(value)
       ["sweeps", value] => card.sweeps = try number_of(value, 10, 4_294_967_295)
       ["closed"] => card.is_closed = true
@@ -221,6 +221,12 @@ fn card_of(line: Int, parts: [Text]) -> Card? {
   }
 
   if given.has("x") and given.has("y") and given.has("sweeps") { card } else { none }
+}
+
+fn sources_of(text: Str) -> List<Int>? {
+  if text.size == 2 { return [try number_of(text, 16, 0xff)] }
+  if text.size != 5 or text[2] != '+' { return none }
+  [try number_of(text[..2], 16, 0xff), try number_of(text[3..], 16, 0xff)]
 }
 
 fn place_of(text: Str) -> (Int, Int)? {
