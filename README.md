@@ -1,6 +1,6 @@
 # dda
 
-An emulator for a digital differential analyzer: a drafting computer that draws arcs and spirals without ever multiplying. It decodes a deck of instruction words, runs the integrators that they describe, and turns two pulse streams into pen steps. It warns of poor scaling, and measures how far closed curves miss closing. A deck can also give an outline's lines and arcs by their dimensions, and the program then wires the integrators.
+An emulator for a digital differential analyzer: a drafting computer that draws arcs and spirals without ever multiplying. It decodes a deck of instruction words, runs the integrators that they describe, and turns their pulses into pen steps. It warns of poor scaling, and measures how far closed curves miss closing. A deck can also give an outline's lines and arcs by their dimensions, and the program then wires the integrators.
 
 ## Running it
 Build it with `stet build -o tmp/dda`. Then:
@@ -25,7 +25,7 @@ An integrator has two registers, Y and R, of a length n. Y holds up to ±(2ⁿ �
 2. adds Y to R if its dx source pulsed +1, or subtracts it if that pulsed −1.
 3. emits +1 if R carried, or −1 if it borrowed.
 
-So its pulses are Y/2ⁿ times dx. Other integrators hear them on the next sweep. At the end of each sweep, the pen moves 0.1 mm for each pulse of its x and y sources, with y upward.
+So its pulses are Y/2ⁿ times dx. Other integrators hear them on the next sweep. At the end of each sweep, the pen moves 0.1 mm for each pulse of its x and y motors' sources, with y upward. A motor has one source or two. A +1 and a −1 in the same sweep cancel, and that motor stands still. Two like pulses are two steps, so none is lost.
 
 ## Decks
 A deck is one or more curves and outlines, in any mixture. A curve is a card and then its words, in any order. `#` begins a comment. This is a circle of radius 800:
@@ -34,7 +34,7 @@ A deck is one or more curves and outlines, in any mixture. A curve is a card and
     01 0A 7F 82 00 000000
     02 0A 7F 01 00 000320
 
-The card has the curve's name, the pen's two sources, where the pen goes down (0,0 by default) and how many sweeps to run, in decimal. `closed` asks for the miss to be measured. Each curve has its own integrators.
+The card has the curve's name, the sources of the pen's two motors, where the pen goes down (0,0 by default) and how many sweeps to run, in decimal. `closed` asks for the miss to be measured. Each curve has its own integrators.
 
 A word is 64 bits in hexadecimal, `NN LL XX AA BB YYYYYY`, and the spaces are optional.
 
@@ -47,6 +47,15 @@ A word is 64 bits in hexadecimal, `NN LL XX AA BB YYYYYY`, and the spaces are op
 | YYYYYY | Y's starting magnitude, plus 800000 if it's negative |
 
 A source is an integrator's number, 00 for none, or 7F for the clock, which pulses +1 in every sweep. Add 80 to reverse its sign.
+
+Either motor, or both, may follow two sources, joined by `+` with no spaces. Their order makes no difference to the drawing. This is one arch of a cycloid, whose x is a steady roll, 03, less a turning wheel, 01:
+
+    curve arch x=03+81 y=82 sweeps=6434
+    01 0A 7F 02 00 0000C8
+    02 0A 7F 81 00 000000
+    03 0A 7F 00 00 0000C8
+
+`dda list` shows that as `pen x +03 -01, y -02`, and `dda wire` prints both sources in the card's order, even if one is none. examples/cycloid.dda has three arches.
 
 ## Outlines
 An outline is a card and then its pieces, and is drawn as one stroke. This is a plate with round ends:

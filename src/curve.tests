@@ -5,6 +5,7 @@ import ./drawn { any_motor, any_word }
 import ./model { Outcome }
 
 const spiral_deck: Str = embed "../examples/spiral.dda"
+const cycloid_deck: Str = embed "../examples/cycloid.dda"
 
 fn motor(sources: [Int]) -> Motor {
   Motor { first: u8(sources[0]), second: sources.get(1).map(source => u8(source)) }
@@ -91,4 +92,22 @@ test "the example spiral stays near the true curve, for all of its eight turns" 
   })
 
   expect (angle / tau - 8.0).abs() < 0.02
+}
+
+test "the example cycloid stays near the true curve, for all of its three arches" {
+  [:curve(cycloid)] = deck.parse(cycloid_deck) else panic("expected one curve")
+  stroke = run(cycloid.panel, cycloid.network).stroke
+
+  // A point of the true curve has to be near each of the pen's, and they have to come in order.
+  var angle = 0.0
+  stroke.each_point(pen => {
+    while from_cycloid(pen, angle) > 3.0 and angle < 3.0 * tau { angle += 0.001 }
+    expect from_cycloid(pen, angle) <= 3.0
+  })
+
+  expect stroke.gap().x == 3770  // 3 × 2π × 200
+}
+
+fn from_cycloid(pen: Point, angle: F64) -> F64 {
+  (F64(pen.x) - 200.0 * (angle - angle.sin())).hypot(F64(pen.y) - 200.0 * (1.0 - angle.cos()))
 }

@@ -4,7 +4,7 @@ set -eu
 
 cp "$(dirname "$0")"/../examples/*.dda .
 
-for name in circle clothoid link plate rosette spiral; do
+for name in circle clothoid cycloid link plate rosette spiral; do
   "$PROGRAM" draw $name.dda -o $name.svg 2>> reports
   test "$(tail -n 1 $name.svg)" = '</svg>'
   "$PROGRAM" show $name.dda > sketch 2> /dev/null
