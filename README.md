@@ -98,10 +98,10 @@ src/equations.stet restates "The machine" as equations over time, with no remain
 - **The run.** It makes just the card's number of sweeps, from fresh registers and with no integrator's pulse waiting. Each pulse takes effect on the next sweep.
 - **The accounts.** Each integrator's pulses and remainder account exactly for everything that was added to it.
 - **Overflow.** The run stops exactly when some Y outgrows its register. It gives the first such sweep, the lowest-numbered integrator that overflowed in it, and the value that its Y reached.
-- **The pen.** Its steps are the pulses of its two sources, sweep by sweep and in order, whether those are integrators, the clock or none.
-- **The miss.** Its x and y are the net pulses of those two sources. The message has those numbers, and says "closes exactly" just when both are 0.
+- **The pen.** Its steps are the pulses of its motors' sources, sweep by sweep and in order, whether those are integrators, the clock or none. A motor's opposite pulses in one sweep cancel, and its like ones are two steps.
+- **The miss.** Its x and y are the net pulses of each motor's sources, added together. The message has those numbers, and says "closes exactly" just when both are 0.
 - **The warnings.** An integrator's peak is the largest magnitude that its Y really had, and it counts as having pulsed just if it did. From those, it gets the warning that "Scaling" gives, or none, with the right number of unused bits.
-- **Order.** A curve's instructions load as the very same machine in any order.
+- **Order.** A curve's instructions load as the very same machine in any order. Swapping a motor's two sources changes neither the pen's path nor the miss.
 - **Words.** A word is accepted exactly when its fields are in range, and decodes to what they say. A curve's words are accepted together exactly when their numbers differ, and they only name integrators that are among them. If not, the word that's blamed really has that fault.
 - **The command.** The SVG writer and the sketch are given each curve's or outline's stroke once, in the deck's order. No drawing is written until the whole deck has been accepted and its last curve has run, and none after an overflow.
 - **Exit codes.** Once the command line is accepted, it exits with 2 if the deck isn't, with 1 just after an overflow, and with 0 only if writing its output succeeded.
@@ -125,7 +125,7 @@ The proofs begin once a deck's text has been read into each curve's words and se
 - **What `wire` prints.** On drawn decks, it's read by the plain reader and run on the plain machine. That has to draw every piece truly, and give the drawing that `draw` does. A script compares the two drawings for the largest pieces.
 - **The SVG and the sketch,** which are read back and compared with the pen's path. A large SVG is checked against the limits of libxml2, which many viewers use.
 - **That `-o` spares the deck,** whether it came by name, by a link or on standard input.
-- **The listing,** on one deck that was worked by hand. On drawn decks, it has to equal the listing of what `wire` prints.
+- **The listing,** on two decks that were worked by hand. On drawn decks, it has to equal the listing of what `wire` prints.
 
 Sums of pen positions, for the miss and the outputs, are checked for overflow at run time.
 
