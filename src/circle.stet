@@ -60,9 +60,13 @@ pub fn turn(start: Point, end: Point) -> Turn {
   var sum = Point { x: (2 * start.x + 1) * half, y: (2 * start.y + 1) * half }
   proof starts_on_budget(start, end, half, sum)
   loop {
-    // This keeps to the machine's equations, and the circle has been sound so far.
+    // This keeps to the machine's equations.
     invariant is_after(program, start, sweeps, pen, sum)
+
+    // The registers' energy has stayed within its budget, which keeps the pen near the circle.
     invariant is_on_budget(start, end, half, pen, sum)
+
+    // The circle has been sound so far.
     invariant equations.fits_through(program, sweeps) and goes_round(program, start, sweeps)
 
     spec before = sum
