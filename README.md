@@ -130,6 +130,6 @@ The proofs begin once a deck's text has been read into each curve's words and se
 Sums of pen positions, for the miss and the outputs, are checked for overflow at run time.
 
 ## Speed and size
-A sweep takes about 3 ns for each integrator, and the longest example runs in 0.02 s. A drawing is held in memory until it's finished, at two bytes for each pen step. The longest run that a card allows takes 35 s with two integrators, and 8 GB if the pen moves in every sweep.
+A sweep takes about 3 ns for each integrator, and the longest example runs in 0.02 s. A drawing is held in memory until it's finished, at two bytes for each pen step. The longest run that a card allows takes 35 s with two integrators, and 8 GB if the pen moves in every sweep, or 16 GB if two sources move it twice in each.
 
 A full turn of the largest arc takes 0.7 s to draw, and 0.1 s to wire or list.
