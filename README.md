@@ -93,39 +93,40 @@ Pieces get no scaling warnings. A printed deck's circles do get "never used its 
 A Y with no dy source is a constant ratio, and gets only the last. A little spare length is worth having: because pulses arrive a sweep late, a circle's radius r grows by about πr/2ⁿ steps in each turn.
 
 ## What's proved
-src/equations.stet restates "The machine" as equations over time, with no remainders and no order among the integrators. For every curve that a deck can hold, and any number of sweeps:
+The proofs begin once a deck's text has been read into words, settings and dimensions. They compare a run with src/equations.stet, which restates "The machine" as equations. They leave out the SVG, the sketch and most of the messages' wording.
+
+For every curve that a deck can hold, and any number of sweeps:
 
 - **The run.** It makes just the card's number of sweeps, from fresh registers and with no integrator's pulse waiting. Each pulse takes effect on the next sweep.
 - **The accounts.** Each integrator's pulses and remainder account exactly for everything that was added to it.
 - **Overflow.** The run stops exactly when some Y outgrows its register. It gives the first such sweep, the lowest-numbered integrator that overflowed in it, and the value that its Y reached.
 - **The pen.** Its steps are the pulses of its motors' sources, sweep by sweep and in order, whether those are integrators, the clock or none. A motor's opposite pulses in one sweep cancel, and its like ones are two steps.
-- **The miss.** Its x and y are the net pulses of each motor's sources, added together. The message has those numbers, and says "closes exactly" just when both are 0.
-- **The warnings.** An integrator's peak is the largest magnitude that its Y really had, and it counts as having pulsed just if it did. From those, it gets the warning that "Scaling" gives, or none, with the right number of unused bits.
+- **The miss.** Its x and y are the net pulses of each motor's sources, added together. The message has those numbers, and says "closes exactly" when both are 0, and never otherwise.
+- **The warnings.** An integrator's peak is the largest magnitude that its Y really had, and the run records truly whether it ever pulsed. The warning that's chosen from those is the one that "Scaling" gives, or none, with the right number of unused bits.
 - **Order.** A curve's instructions load as the very same machine in any order. Swapping a motor's two sources changes neither the pen's path nor the miss.
 - **Words.** A word is accepted exactly when its fields are in range, and decodes to what they say. A curve's words are accepted together exactly when their numbers differ, and they only name integrators that are among them. If not, the word that's blamed really has that fault.
 - **The command.** The SVG writer and the sketch are given each curve's or outline's stroke once, in the deck's order. No drawing is written until the whole deck has been accepted and its last curve has run, and none after an overflow.
-- **Exit codes.** Once the command line is accepted, it exits with 2 if the deck isn't, with 1 just after an overflow, and with 0 only if writing its output succeeded.
-- Decoding a word, wiring a network and running it can't panic, and a run always ends. It can still run out of memory (see "Speed and size").
+- **Exit codes.** Given a valid command line, it exits with 2 if the deck is refused or can't be read. It exits with 1 exactly when a curve overflowed, and with 0 only if its output was written.
+- **No crashes.** Decoding a word, connecting a curve's integrators and running them can't panic, and a run always ends. It can still run out of memory (see "Speed and size").
 
-For outlines:
+For outlines, provided that wiring each piece finishes without a panic:
 
 - **Dimensions.** A line or an arc is accepted exactly when its dimensions are within the limits of "Outlines".
 - **The ends.** Each piece starts where the last ended, its curves join end to end, and the pen ends exactly on its `to`. None of those curves overflows.
-- **Lines.** The pen stays within 1 step of a line, and exactly on a level, upright or 45° one.
-- **An arc's circle.** Every step goes round the stated way, and the pen's distance from the centre stays within 2 steps of the one that the circle started at.
+- **Lines.** The curve that's wired for a line keeps within 1 step of it, and exactly on a level, upright or 45° one.
+- **An arc's circle.** The circle that's wired for an arc never steps backward, and its radius stays within 2 steps of what it was at first.
 
-Those hold whenever wiring a piece finishes. That it always does, without a panic, is only tested.
-
-The proofs begin once a deck's text has been read into each curve's words and settings and each piece's dimensions, and end at the strokes, the choice of warning, the overflow's details and the miss's x and y.
+The last two are proved of those curves alone. Of the outline that's drawn from them, only the ends are proved, and its shape between them is tested.
 
 ## What's only tested
-- **Reading a deck's text,** including that each curve or outline gets all of its own words, pieces and settings, which line is blamed, and that the pen's sources exist. It's compared with a plain reader on drawn decks, on damaged ones, and on a sample with each of its characters dropped or mistyped. Each has to be read as it says, or refused for a mistake that's really on that line.
-- **The messages.** On drawn decks, all that `draw` prints is compared with a plain machine that shares only the SVG writer with the program, and nothing with the equations. That covers the wording, the miss's distance, and that every warning and miss is printed.
-- **The rest of an arc's accuracy:** that the circle starts at the right distance and goes the right part of the way round, and that the short lines at its ends stay within 2 steps of the true arc. Every point is measured by trigonometry, on all the smallest arcs and on drawn ones, and again in each corner of the 32-bit range.
-- **What `wire` prints.** On drawn decks, it's read by the plain reader and run on the plain machine. That has to draw every piece truly, and give the drawing that `draw` does. A script compares the two drawings for the largest pieces.
+- **Reading a deck's text,** including that each curve or outline gets all of its own words, pieces and settings, which line is blamed, and that the pen's sources exist. It's compared with a plain reader on random decks, on damaged ones, and on a sample with each of its characters dropped or mistyped. Each has to be read as it says, or refused for a mistake that's really on that line.
+- **The messages.** On random decks, all that `draw` prints is compared with a plain machine that shares only the SVG writer with the program, and nothing with the equations. That covers the wording, the miss's distance, that each warning is chosen from the finished run, and that every warning and miss is printed.
+- **An outline's shape:** that each piece is wired with the dimensions and the direction that it was given, and that the stroke has just those curves' steps, in order. Every piece of random outlines is measured against its true line or arc. That wiring a piece always finishes, without a panic, is only tested too.
+- **The rest of an arc's accuracy:** that the circle starts at the right distance and goes the right part of the way round, and that the short lines at its ends stay within 2 steps of the true arc. Every point is measured by trigonometry, on all the smallest arcs and on random ones, and again in each corner of the 32-bit range.
+- **What `wire` prints.** On random decks, it's read by the plain reader and run on the plain machine. That has to draw every piece truly, and give the drawing that `draw` does. A script compares the two drawings for the largest pieces.
 - **The SVG and the sketch,** which are read back and compared with the pen's path. A large SVG is checked against the limits of libxml2, which many viewers use.
 - **That `-o` spares the deck,** whether it came by name, by a link or on standard input.
-- **The listing,** on two decks that were worked by hand. On drawn decks, it has to equal the listing of what `wire` prints.
+- **The listing,** on two decks that were worked by hand. On random decks, it has to equal the listing of what `wire` prints.
 
 Sums of pen positions, for the miss and the outputs, are checked for overflow at run time.
 
