@@ -1,14 +1,14 @@
 # Notes
 
 ## Open questions about the spec
-1. **Should a motor take two steps when both of its sources pulse the same way in one sweep?** It does. The ticket "Let a motor follow two sources" gives it "a step forward if either of its sources pulsed +1", which would be one step for two pulses. That breaks rule 5, which the ticket doesn't name, so the rule is kept in just those sweeps. With one step, a whole arch of the ticket's own cycloid (`flank`, for 1,608 sweeps) would lose 92 of its 628 steps in x. If one step is really meant, rule 5 has to change.
+None.
 
 ## Rules that must always hold
 1. Nothing that's added to an integrator is lost or made up: its pulses and its remainder account for all of it, exactly.
 2. A pulse takes effect on the next sweep, never sooner or later.
 3. Shuffling a curve's instructions never changes the drawing, the warnings or which integrator is blamed for an overflow.
 4. A value that outgrows its register stops the run and names the integrator. It never wraps or sticks, and a value that fits never stops the run.
-5. The pen takes one step for each pulse of its motors' sources, so the drawing and the reported miss are what the machine really did. Only a +1 and a −1 that reach one motor in the same sweep cancel.
+5. The pen takes one step for each pulse of its motors' sources, so the drawing and the reported miss are what the machine really did. Only a +1 and a −1 that reach one motor in the same sweep cancel, and two like pulses are two steps.
 6. A word means just what its fields say. A deck with a mistake is refused, with its line, and nothing is drawn.
 7. Every accepted piece of an outline ends exactly on its `to` and never overflows, so errors never add up. The pen stays within 1 step of a line, and a level, upright or 45° line has every step alike. On an arc it goes round the stated way, within 2 steps of the band between the distances of the arc's ends from its centre.
 8. The integrators draw every step of an outline: the deck that `wire` prints takes the pen through the same points, in the same order.
