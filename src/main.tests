@@ -1,6 +1,6 @@
 // These tests run the real main on a simulated machine.
 import random
-import server/scenarios { CommandResult, main_host, read_file, run_command }
+import server/scenarios { CommandResult, main_host, read_file, run_command, write_file }
 import ./arc { Arc }
 import ./drawn
 import ./model { Usage, byte }
@@ -63,6 +63,26 @@ test "a deck that came on standard input isn't replaced by its drawing" with sce
     expect run_command("draw - -o slope", input: slope)
       == CommandResult { exit_code: 2, stderr: "dda: the drawing would replace the deck\n" }
     expect read_file("slope") == slope
+  })
+}
+
+const spared = CommandResult { exit_code: 2, stderr: "dda: the drawing would replace a deck\n" }
+
+test "a deck isn't replaced by the drawing of what wire made of it" with scenarios {
+  with_decks(() => {
+    part = "# a gusset\noutline part closed\nline to=30,0\nline to=30,30\nline to=0,0\n"
+    write_file("part.dda", part)
+    result = run_command("draw - -o part.dda", input: run_command("wire part.dda").stdout)
+    expect read_file("part.dda") == part and result == spared
+  })
+}
+
+test "another deck isn't replaced, whatever its name, even if it would overflow" with scenarios {
+  with_decks(() => {
+    ramp = "# a ramp\r\ncurve ramp x=0B y=FF sweeps=100\r\n0B 03 7F 7F 00 800002\r\n"
+    write_file("ramp.svg", ramp)
+    result = run_command(each("draw slope -o ramp.svg", "draw both -o ramp.svg"))
+    expect read_file("ramp.svg") == ramp and result == spared
   })
 }
 
