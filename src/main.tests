@@ -1,6 +1,8 @@
 // These tests run the real main on a simulated machine.
 import random
-import server/scenarios { CommandResult, main_host, read_file, run_command, write_file }
+import server/scenarios {
+  CommandResult, main_host, read_file, read_file_bytes, run_command, write_file,
+}
 import ./arc { Arc }
 import ./drawn
 import ./model { Usage, byte }
@@ -83,6 +85,31 @@ test "another deck isn't replaced, whatever its name, even if it would overflow"
     write_file("ramp.svg", ramp)
     result = run_command(each("draw slope -o ramp.svg", "draw both -o ramp.svg"))
     expect read_file("ramp.svg") == ramp and result == spared
+  })
+}
+
+test "-o spares just the files that list accepts, and replaces any other" (seed: u32)
+    with scenarios {
+  var rng = random.new(seed), files = List<List<u8>>()
+  for _ in 0..4 {
+    text = drawn.any_deck(edit rng).text
+    files.push(copy text.bytes)
+    files.push(copy drawn.damage(edit rng, text).bytes)
+    files.push(copy text.bytes[..rng.below(text.size)])
+
+    // The first card may come late, and after bytes that aren't UTF-8.
+    files.push(concat(["#", List.filled(rng.below(10_000), u8(0xff)), "\n", text]))
+  }
+
+  with_decks(() => {
+    drawing = run_command("draw slope").stdout
+    for file in files {
+      write_file("target", file)
+      is_deck = run_command("list target").exit_code == 0
+      result = run_command("draw slope -o target")
+      expect read_file_bytes("target") == if is_deck { file } else { copy drawing.bytes }
+      expect result == if is_deck { spared } else { CommandResult {} }
+    }
   })
 }
 
