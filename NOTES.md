@@ -14,6 +14,7 @@ None.
 8. The integrators draw every step of an outline: the deck that `wire` prints takes the pen through the same points, in the same order.
 9. A deck that was accepted before there were outlines, or before a motor could have two sources, gives the same drawing, listing, messages and exit code.
 10. Swapping a motor's two sources never changes the drawing or the miss.
+11. A drawing never replaces a file that the program accepts as a deck.
 
 ## Other rules
 - The miss is the distance from where the pen went down to where it was lifted, so a wrong number of sweeps adds to it.
@@ -32,4 +33,5 @@ None.
 - When both motors move together, that counts as one pen step. In a sweep, they take their first steps together, and then any second steps, so 2 in x and 1 in y is a diagonal step and then a level one. A pen that never moves leaves a dot.
 - A motor may be given the same source twice, which doubles its travel.
 - In the SVG, a stroke of more than 65,536 straight runs is several paths, end to end, and there's a line of spaces after each megabyte or so. Some viewers refuse a large file otherwise.
-- `-o` refuses to replace a file that holds just the deck being drawn, byte for byte, however that deck was given. So it refuses an exact copy too. It replaces any other file, even another deck, so `sed … part.dda | dda draw - -o part.dda` loses part.dda.
+- `-o`'s file is checked for a deck once the deck being drawn is accepted, before any curve runs. It's checked again just before the finished drawing is synced and takes its place, so a deck that's saved there during the run is spared too. If reading it fails, for any reason but permission, it's left alone and the exit code is 3.
+- Only the first 4 KB or so of `-o`'s file are read if they show that it doesn't begin with a card, as an old drawing's do. Otherwise it's read whole, as `list` would.

@@ -16,7 +16,9 @@ A deck named `-` is read from standard input, and without `-o` the SVG goes to s
     $ tmp/dda draw examples/circle.dda > tmp/circle.svg
     examples/circle.dda:3: rim: misses closing by 2.00 steps (x +2, y 0), after 5,183 pen steps
 
-It exits with 0 if it drew, even with warnings, 1 after an overflow, 2 for a bad deck or command line, and 3 if the output couldn't be written. Running out of memory is 102, and a closed pipe, as with `| head`, is 141.
+`-o` never replaces an ordinary file that `dda list` would accept as a deck, whatever it's called, also through a link. That includes a deck that would overflow. **A deck with a mistake in it isn't protected,** and is replaced like any other file. Nor is one that you lack permission to read, or that the shell's `>` empties.
+
+It exits with 0 if it drew, even with warnings, 1 after an overflow, 2 for a bad deck or command line or if the drawing would replace a deck, and 3 if the output couldn't be written. Running out of memory is 102, and a closed pipe, as with `| head`, is 141.
 
 ## The machine
 An integrator has two registers, Y and R, of a length n. Y holds up to ±(2ⁿ − 1). R holds 0 to 2ⁿ − 1, and starts half full. In each *sweep*, every integrator:
@@ -105,7 +107,7 @@ For every curve that a deck can hold, and any number of sweeps:
 - **The warnings.** An integrator's peak is the largest magnitude that its Y really had, and the run records truly whether it ever pulsed. The warning that's chosen from those is the one that "Scaling" gives, or none, with the right number of unused bits.
 - **Order.** A curve's instructions load as the very same machine in any order. Swapping a motor's two sources changes neither the pen's path nor the miss.
 - **Words.** A word is accepted exactly when its fields are in range, and decodes to what they say. A curve's words are accepted together exactly when their numbers differ, and they only name integrators that are among them. If not, the word that's blamed really has that fault.
-- **The command.** The SVG writer and the sketch are given each curve's or outline's stroke once, in the deck's order. No drawing is written until the whole deck has been accepted and its last curve has run, and none after an overflow.
+- **The command.** The SVG writer and the sketch are given each curve's or outline's stroke once, in the deck's order. No drawing is written until the whole deck has been accepted and its last curve has run, and none after an overflow. Nor is one written to `-o`'s file before that has been checked for a deck. Recognizing a deck there is only tested.
 - **Exit codes.** Given a valid command line, it exits with 2 if the deck is refused or can't be read. It exits with 1 exactly when a curve overflowed, and with 0 only if its output was written.
 - **No crashes.** Decoding a word, connecting a curve's integrators and running them can't panic, and a run always ends. It can still run out of memory (see "Speed and size").
 
@@ -125,7 +127,7 @@ The last two are proved of those curves alone. Of the outline that's drawn from 
 - **The rest of an arc's accuracy:** that the circle starts at the right distance and goes the right part of the way round, and that the short lines at its ends stay within 2 steps of the true arc. Every point is measured by trigonometry, on all the smallest arcs and on random ones, and again in each corner of the 32-bit range.
 - **What `wire` prints.** On random decks, it's read by the plain reader and run on the plain machine. That has to draw every piece truly, and give the drawing that `draw` does. A script compares the two drawings for the largest pieces.
 - **The SVG and the sketch,** which are read back and compared with the pen's path. A large SVG is checked against the limits of libxml2, which many viewers use.
-- **That `-o` spares the deck,** whether it came by name, by a link or on standard input.
+- **That `-o` spares every deck, and no other file.** On random decks, whole and damaged, it has to spare just those that `list` accepts. Scripts try links, pipes and a deck that's saved during the run.
 - **The listing,** on two decks that were worked by hand. On random decks, it has to equal the listing of what `wire` prints.
 
 Sums of pen positions, for the miss and the outputs, are checked for overflow at run time.

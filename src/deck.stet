@@ -146,6 +146,26 @@ fn Line.is_card(self) -> Bool { @keyword() is some(:curve | :outline) }
 fn Line.is_piece(self) -> Bool { @keyword() is some(:line | :arc) }
 fn Line.mistake(self, take problem: Problem) -> Mistake { Mistake { line: @number, problem } }
 
+// `lines` doesn't split at a bare CR, so a comment would hide the lines after one.
+fn with_line_feeds(text: Str) -> Text { text.replace("\r\n", "\n").replace("\r", "\n") }
+
+fn split_lines(text: Str) -> List<Line> {
+  var lines = List<Line>()
+  for at, line in text.lines() {
+    parts = line.cut('#').0.words().list()
+    if not parts.is_empty() { lines.push(Line { number: at + 1, parts }) }
+  }
+
+  lines
+}
+
+// Returns false only if no deck begins with these bytes, which may stop in the middle of a word.
+pub fn could_begin_with(start: [u8]) -> Bool {
+  fed = with_line_feeds(start.trim_partial_char().utf8_lossy())
+  first_word = split_lines(fed).first()?.parts.first() else return true
+  [Keyword.curve, Keyword.outline].any(card => card.name.starts_with(first_word))
+}
+
 pub fn parse(text: Str) -> List<Figure> fails Mistake {
   claim if succeeds {
     result.size > 0 and every each in result {
@@ -153,14 +173,8 @@ pub fn parse(text: Str) -> List<Figure> fails Mistake {
     }
   }
 
-  // `lines` doesn't split at a bare CR, so a comment would hide the lines after one.
-  with_line_feeds = text.replace("\r\n", "\n").replace("\r", "\n")
-  var lines = List<Line>()
-  for at, line in with_line_feeds.lines() {
-    parts = line.cut('#').0.words().list()
-    if not parts.is_empty() { lines.push(Line { number: at + 1, parts }) }
-  }
-
+  fed = with_line_feeds(text)
+  lines = split_lines(fed)
   first = lines.first() else fail Mistake { line: 1, problem: :no_curves }
   if not first.is_card() {
     _ = parse_instruction(first)  // If it isn't a word either, that's the better complaint.

@@ -283,6 +283,16 @@ test "a drawn deck is read as it was written" (seed: u32) {
   expect parse(deck.text).map(each => as_card(each)) == deck.cards
 }
 
+test "a deck could begin with its own start, wherever that's cut off" (seed: u32) {
+  var rng = random.new(seed)
+  bytes = copy drawn.any_deck(edit rng).text.bytes
+  for size in 0..=bytes.size { expect could_begin_with(bytes[..size]) }
+}
+
+test "a drawing or other text is told from a deck by its first word" {
+  expect not could_begin_with(each("<svg xm", "# curve\r\n curves", "\0\0\0", "line to=1,1"))
+}
+
 test "a curve that's spelled out again says what it did" (seed: u32) {
   var rng = random.new(seed)
   deck = drawn.any_deck(edit rng)

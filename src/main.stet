@@ -12,8 +12,8 @@ import ./svg
 
 // Nothing is written, to a file or to standard output, after a mistake or an overflow. The only
 // other output is the command line's help.
-claim before io.save_or_print(_, _) { deck.parse returned _ and curve.run never failed }
-claim before io.with_stdout(_) { deck.parse returned _ and curve.run never failed }
+claim before io.save_or_print(_, _) { load returned _ and curve.run never failed }
+claim before io.with_stdout(_) { load returned _ and curve.run never failed }
 claim never uses Stdout except [io.save_or_print, io.with_stdout, cli.read, cli.report]
 claim never uses files except [files.read, io.save_or_print]
 
@@ -23,9 +23,15 @@ claim before curve.run(_, _) {
 }
 
 // What's run is the whole deck, and what's drawn is all that its run returned.
-claim before run_deck(_, figures) { last deck.parse returned parsed and figures == parsed }
+claim before run_deck(_, figures) { last load returned parsed and figures == parsed }
 claim before svg.write(strokes, _) { last run_deck returned drawn and strokes == drawn }
 claim before preview.render(strokes) { last run_deck returned drawn and strokes == drawn }
+
+// A file is checked for a deck before a drawing is written to it.
+claim before io.save_or_print(out, _) { spare_deck(out) returned _ }
+
+// How much of a file is looked at first, so that a large drawing isn't read to the end.
+const glance_bytes = 4096
 
 // Emulates a digital differential analyzer and its drafting plotter.
 type Command =
@@ -41,9 +47,6 @@ data Draw {
 Command is cli.Cli
 Draw is cli.Cli { out as "-o --out" }
 
-// A deck as it was read, and what it says.
-data Deck { bytes: List<u8>, figures: List<Figure> }
-
 table Failure | exit_code: u8 {
   overflow    | 1
   bad_input   | 2
@@ -56,21 +59,33 @@ fn stop(failure: Failure, message: Str) -> never fails Failure {
   fail failure
 }
 
-fn load(file: cli.FileOrDash) -> Deck {
-  claim if succeeds { deck.parse returned _ } else { fails :bad_input }
+fn load(file: cli.FileOrDash) -> List<Figure> {
+  claim if succeeds { last deck.parse returned parsed and result == parsed }
+  claim if fails { fails :bad_input }
 
   bytes = io.reader_or_stdin(file.path()).read_all() catch e { stop(:bad_input, "dda: {e}") }
-  figures = deck.parse(bytes.utf8_lossy()) catch e {
+  deck.parse(bytes.utf8_lossy()) catch e {
     stop(:bad_input, "{file.text()}:{e.line}: {e.problem.message()}")
   }
-
-  Deck { bytes, figures }
 }
 
-// This goes by what the file holds, since a deck that came down a pipe has no name to compare.
-fn Deck.is_in(self, path: Path) -> Bool {
-  found = io.stat(path) else return false
-  found.kind is :file and found.size == @bytes.size and io.read(path) == @bytes
+// Stops the command if `out` is an ordinary file that `load` would accept.
+fn spare_deck(out: Path?) {
+  if out is some(path) and holds_deck(path) {
+    stop(:bad_input, "dda: the drawing would replace a deck")
+  }
+}
+
+fn holds_deck(path: Path) -> Bool {
+  if io.stat(path)?.kind is not some(:file) { return false }
+
+  var reader = io.reader(path) catch io.Error { reason: :denied, .. } { return false }
+  _ = reader.fill(glance_bytes)
+  if not deck.could_begin_with(reader.buffered()) { return false }
+
+  text = reader.read_all().utf8_lossy()
+  _ = deck.parse(text) catch _ { return false }
+  true
 }
 
 // Runs all of a deck's curves before anything is drawn, so that an overflow leaves no drawing.
@@ -140,23 +155,24 @@ fn run_outline(place: Str, named: NamedOutline) -> Stroke {
 }
 
 fn draw(file: cli.FileOrDash, out: Path?) {
-  loaded = load(file)
-  if out is some(output) and loaded.is_in(output) {
-    stop(:bad_input, "dda: the drawing would replace the deck")
-  }
+  figures = load(file)
+  spare_deck(out)
 
-  strokes = run_deck(file, loaded.figures)
-  io.save_or_print(out, add => svg.write(strokes, add))
+  strokes = run_deck(file, figures)
+  io.save_or_print(out, add => {
+    svg.write(strokes, add)
+    spare_deck(out)  // A long run leaves time for someone to save a deck there.
+  })
 }
 
 fn show(file: cli.FileOrDash) {
-  sketch = preview.render(run_deck(file, load(file).figures))
+  sketch = preview.render(run_deck(file, load(file)))
   io.with_stdout(add => add(sketch))
 }
 
 // Prints each of a deck's curves, with those that its outlines become.
 fn print_curves(file: cli.FileOrDash, text: fn(Curve) -> Text) {
-  figures = load(file).figures
+  figures = load(file)
   io.with_stdout(add => for figure in figures { figure.each_curve(each => add(text(each))) })
 }
 

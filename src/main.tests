@@ -1,8 +1,10 @@
 // These tests run the real main on a simulated machine.
+import file_details
 import random
 import server/scenarios {
   CommandResult, main_host, read_file, read_file_bytes, run_command, write_file,
 }
+import system { FakeDisk }
 import ./arc { Arc }
 import ./drawn
 import ./model { Usage, byte }
@@ -12,6 +14,7 @@ import ./ruler
 
 const slope = "curve slope x=7F y=01 at=5,5 sweeps=4\n01 02 7F 00 00 000002\n"
 const runaway = "curve runaway x=7F y=1C sweeps=99\n1C 04 7F 7F 00 00000D\n"
+const spared = CommandResult { exit_code: 2, stderr: "dda: the drawing would replace a deck\n" }
 
 fn with_decks(scene: fn()) {
   files = [("slope", slope.bytes), ("both", "{slope}{runaway}".bytes), ("old.svg", "old".bytes)]
@@ -45,8 +48,7 @@ test "bad input exits with 2, and lost output with 3" with scenarios {
       == CommandResult { exit_code: 2, stderr: "-:3: this curve has no integrator 03\n" }
     expect run_command("draw nowhere")
       == CommandResult { exit_code: 2, stderr: "dda: \"nowhere\": no such file or folder\n" }
-    expect run_command("draw slope -o ./slope")
-      == CommandResult { exit_code: 2, stderr: "dda: the drawing would replace the deck\n" }
+    expect run_command("draw slope -o ./slope") == spared
     expect run_command("draw").exit_code == 2
     expect run_command("draw slope -o no/folder.svg").exit_code == 3
   })
@@ -62,13 +64,10 @@ test "a deck that can't be reached is bad input, with or without -o" with scenar
 
 test "a deck that came on standard input isn't replaced by its drawing" with scenarios {
   with_decks(() => {
-    expect run_command("draw - -o slope", input: slope)
-      == CommandResult { exit_code: 2, stderr: "dda: the drawing would replace the deck\n" }
+    expect run_command("draw - -o slope", input: slope) == spared
     expect read_file("slope") == slope
   })
 }
-
-const spared = CommandResult { exit_code: 2, stderr: "dda: the drawing would replace a deck\n" }
 
 test "a deck isn't replaced by the drawing of what wire made of it" with scenarios {
   with_decks(() => {
@@ -85,6 +84,13 @@ test "another deck isn't replaced, whatever its name, even if it would overflow"
     write_file("ramp.svg", ramp)
     result = run_command(each("draw slope -o ramp.svg", "draw both -o ramp.svg"))
     expect read_file("ramp.svg") == ramp and result == spared
+  })
+}
+
+test "a mistake in the deck being drawn is reported before -o's deck" with scenarios {
+  with_decks(() => {
+    expect run_command("draw - -o slope", input: "# nothing\n")
+      == CommandResult { exit_code: 2, stderr: "-:1: the deck has no curves\n" }
   })
 }
 
@@ -111,6 +117,24 @@ test "-o spares just the files that list accepts, and replaces any other" (seed:
       expect result == if is_deck { spared } else { CommandResult {} }
     }
   })
+}
+
+test "a large old drawing isn't read to its end"
+    with Fs, Disk, FileInfo, FileControl = FakeDisk.new() {
+  io.save("old.svg", "<svg {" ".repeat(1_000_000)}")
+  expect not holds_deck("old.svg") and Disk.read_at_yielding.calls.size == 1
+}
+
+test "a file that may not be read is no deck, but a failing disk is an error"
+    with Fs, Disk, FileInfo, FileControl = FakeDisk.new() {
+  io.save("slope", slope)
+  expect holds_deck("slope")
+
+  Disk.read_at_yielding.answer_next(:failed(:busy))
+  expect holds_deck("slope") fails io.Error { reason: :busy, .. }
+
+  file_details.chmod("slope", 0o200)
+  expect not holds_deck("slope")
 }
 
 test "only a closed curve's miss is measured, from its own start" with scenarios {
