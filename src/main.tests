@@ -537,3 +537,33 @@ test "a missing second source or a third one is a mistake on the card's line" wi
     expect run_command("draw -", input: third) == CommandResult { exit_code: 2, stderr }
   })
 }
+
+test "a card that has closed where its name belongs is refused" with scenarios {
+  with_decks(() => {
+    figure = each(
+      "outline closed\nline to=3,4\n",
+      "curve closed x=7F y=00 sweeps=5\n",
+      "curve closed x=7F y=00 sweeps=5 closed\n",
+    )
+    stderr = "-:2: the card needs a name, and it can't be \"closed\"\n"
+    input = "curve base x=7F y=00 sweeps=5\n{figure}"
+    expect run_command(each("draw -", "show -", "list -", "wire -"), input: input)
+      == CommandResult { exit_code: 2, stderr }
+  })
+}
+
+test "names that are like a setting stay, and notes that aren't a deck are replaced"
+    with scenarios {
+  with_decks(() => {
+    input = """
+      curve Closed x=7F+7F y=00 sweeps=10 closed
+      outline closed-1
+      line to=3,4
+      curve x x=7F y=00 sweeps=1
+      """
+    write_file("notes.dda", "outline of the week's work\n")
+    stderr = "-:1: Closed: misses closing by 20.00 steps (x +20, y 0), after 20 pen steps\n"
+    expect run_command("draw - -o notes.dda", input: input) == CommandResult { stderr }
+    expect read_file("notes.dda") == run_command("draw -", input: input).stdout
+  })
+}
