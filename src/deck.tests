@@ -283,6 +283,17 @@ test "a drawn deck is read as it was written" (seed: u32) {
   expect parse(deck.text).map(each => as_card(each)) == deck.cards
 }
 
+test "a card whose name was forgotten is refused, whichever setting comes first" (seed: u32) {
+  var rng = random.new(seed)
+  deck = drawn.any_deck(edit rng)
+  for each in deck.cards {
+    var lines = copy deck.lines, parts = deck.lines[each.line - 1].words().list()
+    _ = parts.remove(1)
+    lines[each.line - 1] = parts.join(" ")
+    expect complaint(lines.join("\n")).starts_with("{each.line}: ")
+  }
+}
+
 test "a deck could begin with its own start, wherever that's cut off" (seed: u32) {
   var rng = random.new(seed)
   bytes = copy drawn.any_deck(edit rng).text.bytes
