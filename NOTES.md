@@ -12,7 +12,7 @@ None.
 6. A word means just what its fields say. A deck with a mistake is refused, with its line, and nothing is drawn.
 7. Every accepted piece of an outline ends exactly on its `to` and never overflows, so errors never add up. The pen stays within 1 step of a line, and a level, upright or 45° line has every step alike. On an arc it goes round the stated way, within 2 steps of the band between the distances of the arc's ends from its centre.
 8. The integrators draw every step of an outline: the deck that `wire` prints takes the pen through the same points, in the same order.
-9. A deck that was accepted before there were outlines, or before a motor could have two sources, gives the same drawing, listing, messages and exit code.
+9. A deck that was accepted before there were outlines, or before a motor could have two sources, gives the same drawing, listing, messages and exit code, unless it has a card named `closed`, or rule 11 applies.
 10. Swapping a motor's two sources never changes the drawing or the miss.
 11. A drawing never replaces a file that the program accepts as a deck.
 

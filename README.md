@@ -36,7 +36,7 @@ A deck is one or more curves and outlines, in any mixture. A curve is a card and
     01 0A 7F 82 00 000000
     02 0A 7F 01 00 000320
 
-The card has the curve's name, the sources of the pen's two motors, where the pen goes down (0,0 by default) and how many sweeps to run, in decimal. `closed` asks for the miss to be measured. Each curve has its own integrators.
+The card has the curve's name, the sources of the pen's two motors, where the pen goes down (0,0 by default) and how many sweeps to run, in decimal. `closed` asks for the miss to be measured, so it can't be a card's name. Each curve has its own integrators.
 
 A word is 64 bits in hexadecimal, `NN LL XX AA BB YYYYYY`, and the spaces are optional.
 

@@ -45,6 +45,7 @@ pub type Problem =
   | no_single_direction
   | bad_piece(BadPiece)
   | bad_name(Keyword)
+  | named_closed
   | unknown_setting(Keyword, Text)
   | missing_setting(Keyword, Setting)
   | repeated_setting(Keyword, Setting)
@@ -97,6 +98,7 @@ pub fn Problem.message(self) -> Text {
     :no_single_direction => "the arc needs cw or ccw, and not both"
     :bad_piece(reason) => reason.message()
     :bad_name(keyword) => "expected the {keyword.name}'s name, made of letters, digits, - and _"
+    :named_closed => "the card needs a name, and it can't be \"closed\""
     :unknown_setting(keyword, name) => "{keyword.any_one} has no setting \"{name}\""
     :missing_setting(keyword, setting) => "{keyword.this_one} needs {setting.usage}"
     :repeated_setting(keyword, setting) => "{keyword.this_one} sets {setting.name} twice"
@@ -243,6 +245,7 @@ fn add_piece(edit outline: Outline, line: Line) {
 fn parse_card(keyword: Keyword, card: Line) -> (Text, Settings) fails Problem {
   name = card.parts.get(1) else fail :bad_name(keyword)
   if not name.bytes.all(c => name_characters.has(c)) { fail :bad_name(keyword) }
+  if name == Setting.closed.name { fail :named_closed }
   (name, parse_settings(keyword, card.parts[2..]))
 }
 

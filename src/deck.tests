@@ -227,6 +227,7 @@ fn as_fault(problem: Problem) -> Fault {
     :no_pieces => :no_pieces
     :bad_piece(_) => :wrong_size
     :bad_name(_)
+      | :named_closed
       | :unknown_setting(_, _)
       | :missing_setting(_, _)
       | :repeated_setting(_, _)

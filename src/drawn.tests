@@ -91,7 +91,7 @@ fn any_card(edit rng: random.Rng, line: Int) -> Card {
   })
 
   Card {
-    name: one_of(edit rng, ["a", "Rim-2_b", "curve", "closed", "01"]),
+    name: one_of(edit rng, ["a", "Rim-2_b", "curve", "Closed", "closed-1", "x", "cw", "01"]),
     line,
     x: any_motor(edit rng, streams),
     y: any_motor(edit rng, streams),

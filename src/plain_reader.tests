@@ -197,6 +197,7 @@ fn word_of(parts: [Text]) -> u64? {
 
 fn card_of(line: Int, parts: [Text]) -> Card? {
   name = try parts.get(1)
+  if name == "closed" { return none }
   if not name.lower_ascii().bytes.all(c => "abcdefghijklmnopqrstuvwxyz0123456789-_".bytes.has(c)) {
     return none
   }
