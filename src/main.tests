@@ -567,3 +567,14 @@ test "names that are like a setting stay, and notes that aren't a deck are repla
     expect read_file("notes.dda") == run_command("draw -", input: input).stdout
   })
 }
+
+test "a colour code in a deck or in its file's name is shown escaped" with scenarios {
+  with_decks(() => {
+    expect run_command("wire -", input: "outline a\nline to=5,0 \u{1b}[8m\n")
+      == CommandResult { exit_code: 2, stderr: "-:2: a line has no setting \"\\x1b[8m\"\n" }
+
+    write_file("\u{1b}[8m.dda", "curve dot x=00 y=00 sweeps=0 closed")
+    expect run_command("draw '\u{1b}[8m.dda' -o dot.svg")
+      == CommandResult { stderr: "\\x1b[8m.dda:1: dot: closes exactly, after 0 pen steps\n" }
+  })
+}
