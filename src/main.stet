@@ -30,6 +30,14 @@ claim before preview.render(strokes) { last run_deck returned drawn and strokes 
 // A file is checked for a deck before a drawing is written to it.
 claim before io.save_or_print(out, _) { spare_deck(out) returned _ }
 
+// io.print_error escapes what a terminal would act on, except colour codes, tabs and line breaks.
+// Each of those needs a byte below a space. The library escapes its own reports.
+claim before io.print_error(text) {
+  every byte in text.bytes { byte >= ' ' }
+}
+
+claim never uses Stderr except [io.print_error, io.report, cli.report]
+
 // How much of a file is looked at first, so that a large drawing isn't read to the end.
 const glance_bytes = 4096
 

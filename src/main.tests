@@ -2,7 +2,7 @@
 import file_details
 import random
 import server/scenarios {
-  CommandResult, main_host, read_file, read_file_bytes, run_command, write_file,
+  CommandResult, main_host, read_file, read_file_bytes, remove_file, run_command, write_file,
 }
 import system { FakeDisk }
 import ./arc { Arc }
@@ -577,4 +577,33 @@ test "a colour code in a deck or in its file's name is shown escaped" with scena
     expect run_command("draw '\u{1b}[8m.dda' -o dot.svg")
       == CommandResult { stderr: "\\x1b[8m.dda:1: dot: closes exactly, after 0 pen steps\n" }
   })
+}
+
+test "no control character from a deck or its file's name is in any message" with scenarios {
+  // Between them, these decks get a warning, both kinds of miss, an overflow and a mistake.
+  decks: List<Text> = [
+    "curve idle x=00 y=00 sweeps=1\n01 02 00 00 00 000000\n",
+    "curve dot x=00 y=00 sweeps=1 closed\n",
+    "outline edge closed\nline to=3,4\n",
+    runaway,
+    "outline edge\nline to=5,0 colour",
+  ]
+  with_decks(
+    () => for code in 1..=0x9f {
+      if 0x20 <= code < 0x7f { continue }
+
+      // Each is followed by what would make a colour code of an escape.
+      odd = "{Char.of(u32(code)) else panic("it's a character")}[8m"
+      for text in decks {
+        write_file(odd, if text.ends_with("\n") { text } else { text + odd })
+        message = run_command("draw '{odd}' -o out.svg").stderr.trim_suffix("\n")
+        expect message.starts_with("\\x")
+          and not message.char_list().any(c => c.is_unsafe_to_print())
+      }
+
+      remove_file(odd)
+      missing = run_command("draw '{odd}'").stderr.trim_suffix("\n")
+      expect not missing.char_list().any(c => c.is_unsafe_to_print())
+    }
+  )
 }
