@@ -12,9 +12,10 @@ None.
 6. A word means just what its fields say. A deck with a mistake is refused, with its line, and nothing is drawn.
 7. Every accepted piece of an outline ends exactly on its `to` and never overflows, so errors never add up. The pen stays within 1 step of a line, and a level, upright or 45° line has every step alike. On an arc it goes round the stated way, within 2 steps of the band between the distances of the arc's ends from its centre.
 8. The integrators draw every step of an outline: the deck that `wire` prints takes the pen through the same points, in the same order.
-9. A deck that was accepted before there were outlines, or before a motor could have two sources, gives the same drawing, listing, messages and exit code, unless it has a card named `closed`, or rule 11 applies.
+9. A deck that was accepted before there were outlines, or before a motor could have two sources, gives the same drawing, listing, messages and exit code, unless it has a card named `closed`, or rule 11 or 12 applies.
 10. Swapping a motor's two sources never changes the drawing or the miss.
 11. A drawing never replaces a file that the program accepts as a deck.
+12. No control character from a deck, or from its file's name, reaches the terminal unescaped.
 
 ## Other rules
 - The miss is the distance from where the pen went down to where it was lifted, so a wrong number of sweeps adds to it.
@@ -33,5 +34,6 @@ None.
 - When both motors move together, that counts as one pen step. In a sweep, they take their first steps together, and then any second steps, so 2 in x and 1 in y is a diagonal step and then a level one. A pen that never moves leaves a dot.
 - A motor may be given the same source twice, which doubles its travel.
 - In the SVG, a stroke of more than 65,536 straight runs is several paths, end to end, and there's a line of spaces after each megabyte or so. Some viewers refuse a large file otherwise.
+- A message shows each byte of a control character as `\xhh`, as in `\x1b[8m`. That includes a tab or a line break in a file's name.
 - `-o`'s file is checked for a deck once the deck being drawn is accepted, before any curve runs. It's checked again just before the finished drawing is synced and takes its place, so a deck that's saved there during the run is spared too. If reading it fails, for any reason but permission, it's left alone and the exit code is 3.
 - Only the first 4 KB or so of `-o`'s file are read if they show that it doesn't begin with a card, as an old drawing's do. Otherwise it's read whole, as `list` would.

@@ -108,6 +108,7 @@ For every curve that a deck can hold, and any number of sweeps:
 - **Order.** A curve's instructions load as the very same machine in any order. Swapping a motor's two sources changes neither the pen's path nor the miss.
 - **Words.** A word is accepted exactly when its fields are in range, and decodes to what they say. A curve's words are accepted together exactly when their numbers differ, and they only name integrators that are among them. If not, the word that's blamed really has that fault.
 - **The command.** The SVG writer and the sketch are given each curve's or outline's stroke once, in the deck's order. No drawing is written until the whole deck has been accepted and its last curve has run, and none after an overflow. Nor is one written to `-o`'s file before that has been checked for a deck. Recognizing a deck there is only tested.
+- **Control characters.** No mistake, warning, miss or overflow is printed with a character below a space in it, such as the escape that begins a colour code. Other control characters, and errors about files or the command line, are left to the library.
 - **Exit codes.** Given a valid command line, it exits with 2 if the deck is refused or can't be read. It exits with 1 exactly when a curve overflowed, and with 0 only if its output was written.
 - **No crashes.** Decoding a word, connecting a curve's integrators and running them can't panic, and a run always ends. It can still run out of memory (see "Speed and size").
 
@@ -123,6 +124,7 @@ The last two are proved of those curves alone. Of the outline that's drawn from 
 ## What's only tested
 - **Reading a deck's text,** including that each curve or outline gets all of its own words, pieces and settings, which line is blamed, and that the pen's sources exist. It's compared with a plain reader on random decks, on damaged ones, and on a sample with each of its characters dropped or mistyped. Each has to be read as it says, or refused for a mistake that's really on that line.
 - **The messages.** On random decks, all that `draw` prints is compared with a plain machine that shares only the SVG writer with the program, and nothing with the equations. That covers the wording, the miss's distance, that each warning is chosen from the finished run, and that every warning and miss is printed.
+- **Escaping.** Each control character is tried in a deck and in its file's name, for each kind of message about a deck, and for a missing file.
 - **An outline's shape:** that each piece is wired with the dimensions and the direction that it was given, and that the stroke has just those curves' steps, in order. Every piece of random outlines is measured against its true line or arc. That wiring a piece always finishes, without a panic, is only tested too.
 - **The rest of an arc's accuracy:** that the circle starts at the right distance and goes the right part of the way round, and that the short lines at its ends stay within 2 steps of the true arc. Every point is measured by trigonometry, on all the smallest arcs and on random ones, and again in each corner of the 32-bit range.
 - **What `wire` prints.** On random decks, it's read by the plain reader and run on the plain machine. That has to draw every piece truly, and give the drawing that `draw` does. A script compares the two drawings for the largest pieces.

@@ -61,9 +61,12 @@ table Failure | exit_code: u8 {
   output_lost | 3
 }
 
+// A message may quote a deck or its file's name, which anyone could have written.
+fn tell(message: Str) { io.print_error(report.escape_controls(message)) }
+
 // Tells the operator why the command is giving up.
 fn stop(failure: Failure, message: Str) -> never fails Failure {
-  io.print_error(message)
+  tell(message)
   fail failure
 }
 
@@ -145,11 +148,11 @@ fn run_curve(place: Str, wired: Curve) -> Stroke {
 
   for integrator in plot.network.integrators {
     if scaling.judge(integrator) is some(kind) {
-      io.print_error("{place}: {report.warning(integrator, kind)}")
+      tell("{place}: {report.warning(integrator, kind)}")
     }
   }
 
-  if wired.is_closed { io.print_error("{place}: {report.closure(plot.stroke)}") }
+  if wired.is_closed { tell("{place}: {report.closure(plot.stroke)}") }
   take plot.stroke
 }
 
@@ -158,7 +161,7 @@ fn run_outline(place: Str, named: NamedOutline) -> Stroke {
   claim before report.closure(measured) { last Outline.draw returned whole and measured == whole }
 
   stroke = named.outline.draw()
-  if named.is_closed { io.print_error("{place}: {report.closure(stroke)}") }
+  if named.is_closed { tell("{place}: {report.closure(stroke)}") }
   stroke
 }
 

@@ -607,3 +607,11 @@ test "no control character from a deck or its file's name is in any message" wit
     }
   )
 }
+
+test "the rest of a file's name is shown as it is" with scenarios {
+  with_decks(() => {
+    name = each("é ±.dda", "a\\x1b", "\{\"a\"}")
+    write_file(name, "")
+    expect run_command("list '{name}'").stderr == "{name}:1: the deck has no curves\n"
+  })
+}

@@ -49,3 +49,15 @@ fn signed(n: Int) -> Text {
 fn room(instruction: Instruction) -> Text {
   "its {instruction.length}-bit register holds up to ±{word.capacity(instruction.length) - 1}"
 }
+
+// Writes each character below a space as \xhh, which is how io.print_error shows other controls.
+pub fn escape_controls(message: Str) -> Text {
+  claim every byte in result.bytes { byte >= ' ' }
+
+  var shown = ""
+  for c in message.chars {
+    if c < ' ' { shown.add("\\x{Int(c).hex(2)}") } else { shown.push_char(c) }
+  }
+
+  shown
+}
