@@ -159,6 +159,14 @@ test "a piece with impossible dimensions is refused" {
       + "but those may differ by at most 3"
 }
 
+test "an arc's refusal says so when rounding hides why" {
+  rule = "but those may differ by at most 3, and before rounding they differ by a little more"
+  expect complaint("outline a at=100,0\narc to=103,1 around=0,0 ccw")
+    == "2: the arc starts 100.00 steps from its centre and ends 103.00 from it, {rule}"
+  expect complaint("outline a at=103,1\narc to=0,100 around=0,0 ccw")
+    == "2: the arc starts 103.00 steps from its centre and ends 100.00 from it, {rule}"
+}
+
 test "dimensions that span the whole 32-bit range are refused like any others" {
   start = "outline o at=-2147483648,-2147483647\n"
   (low, high) = ("-2147483648,-2147483648", "2147483647,2147483647")
