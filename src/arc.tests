@@ -61,6 +61,32 @@ test "an arc's two distances may differ by 3, and not by a hair more" {
   expect around_origin((999_990, 1), (999_993, 1)).flaw() is none
 }
 
+// Read as a person would, a refusal either shows more than 3 between its distances, or says why
+// not.
+fn is_plain(refusal: Str) -> Bool {
+  [start, end] = refusal.words().filter(word => word.has('.')).filter_map(word => word.to_float())
+    else return false
+
+  shows_excess = (start - end).abs() > 3.005
+  refusal.ends_with(if shows_excess { "at most 3" } else { "they differ by a little more" })
+}
+
+test "no refusal of an uneven arc contradicts itself, whichever end is further" {
+  x = each(1..=130) + each(0, 999_800)
+  for near_y in 0..20 {
+    for far_y in 0..20 {
+      near = (x, near_y)
+      far = (x + 3, far_y)
+      for arc in [around_origin(near, far), around_origin(far, near)] {
+        if arc.flaw() is some(reason) { expect is_plain(reason.message()) }
+      }
+    }
+  }
+
+  // This shows 61.40 and 64.40, which floating point puts a little more than 3 apart.
+  expect is_plain(around_origin((49, 37), (52, 38)).flaw()?.message() else "accepted")
+}
+
 test "only an arc's start has to be within a million steps, and neither end may be on the centre" {
   expect around_origin((600_000, 800_000), (1_000_003, 0)).flaw() is none
   expect around_origin((1_000_000, 1), (1_000_000, 0)).flaw() == :too_large
