@@ -28,6 +28,7 @@ None.
 - Each part of a place may have a `+` or a `-`, and `sweeps` has no sign. Hexadecimal digits may be in either case, but `curve`, `outline`, `line`, `arc` and the settings' names are in lower case.
 - A line ends with LF, CR LF or CR, in any mixture. A tab or a form feed counts as a space, and a byte order mark at the start of a deck is ignored.
 - A negative zero for Y is zero, and the source 80 is none. `wire` prints the first as 000000, and leaves the second as it is.
+- When an arc is refused because its ends' distances differ, but as printed they differ by 3.00 or less, the message ends with ", and before rounding they differ by a little more".
 - An arc keeps its start's distance from the centre, and makes up any difference in its last few steps. Those may lean backward, by less than a step. An arc is just a line if its circle's first step would pass its end.
 - If an arc's last line would start where `at` can't reach, the arc begins with a line of a few steps towards its centre, and goes round from there.
 - An integrator gets at most one warning, and "never emitted a pulse" comes first.

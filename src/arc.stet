@@ -18,9 +18,21 @@ pub fn BadArc.message(self) -> Text {
   match self {
     :on_centre => "an arc can't start or end on its centre"
     :too_large => "an arc must start within {max_radius.with_commas()} steps of its centre"
-    :uneven(arc) => "the arc starts {arc.distance(arc.from).to_fixed(2)} steps from its centre and "
-      + "ends {arc.distance(arc.to).to_fixed(2)} from it, but those may differ by at most {max_spread}"
+    :uneven(arc) => arc.uneven_message()
   }
+}
+
+fn Arc.uneven_message(self) -> Text {
+  (start, end) = (@distance(@from).to_fixed(2), @distance(@to).to_fixed(2))
+  message = "the arc starts {start} steps from its centre and ends {end} from it, "
+    + "but those may differ by at most {max_spread}"
+
+  if (hundredths(start) - hundredths(end)).abs() > 100 * max_spread { return message }
+  "{message}, and before rounding they differ by a little more"
+}
+
+fn hundredths(printed: Str) -> Int {
+  printed.replace(".", "").to_int() else panic("a distance is printed with two decimals")
 }
 
 fn Arc.distance(self, place: Point) -> F64 {
