@@ -73,13 +73,15 @@ The card has a name, and `at` and `closed` are as for a curve, so no closing lin
 - **A line** has some length, and goes up to 1,000,000 steps in x and in y. The pen stays within 1 step of it. Level, upright and 45° lines are exactly straight.
 - **An arc** goes `cw` or `ccw`, with y upward. If its end is in the same direction from the centre as its start, it's a full turn. It starts within 1,000,000 steps of the centre, and neither end is on it. The ends' distances from the centre may differ by up to 3 steps, and the pen stays within 2 steps of the band between them.
 
-`dda wire` prints an equivalent deck of only curves and words, to study or adjust by hand, and `dda list` describes that deck. Neither runs a hand-wired curve. Each piece becomes one or more curves, which are named for the outline and the piece's number:
+`dda wire` prints a deck of only curves and words that takes the pen along the same path, to study or adjust by hand, and `dda list` describes that deck. Neither runs a hand-wired curve. Each piece becomes one or more curves, which are named for the outline and the piece's number:
 
     $ tmp/dda wire examples/plate.dda | head -n 4
     curve plate-1 x=7F y=00 at=-400,400 sweeps=800
     curve plate-2 x=01 y=82 at=400,400 sweeps=12863
     01 0C 7F 82 00 000190
     02 0C 7F 01 00 000000
+
+An outline's `closed` is dropped, so drawing the printed deck doesn't measure that outline's miss. Each printed curve has its own `at`, and doesn't follow on from the one before. If you adjust one by hand, you must check that they still meet.
 
 A line is the clock, with one integrator for any other slope than those three. An arc is a circle of two integrators, and then a line of a few steps if the circle doesn't land on `to`.
 

@@ -46,7 +46,7 @@ type Command =
   | draw(deck: cli.FileOrDash, Draw)  // run a deck, and write its drawing as SVG
   | show(deck: cli.FileOrDash)        // run a deck, and sketch its drawing in the terminal
   | list(deck: cli.FileOrDash)        // decode a deck's words, without running them
-  | wire(deck: cli.FileOrDash)        // print an equivalent deck of only curves and words
+  | wire(deck: cli.FileOrDash)        // print a deck as only curves and words
 
 data Draw {
   out: cli.File?,  // where to write, in place of standard output
