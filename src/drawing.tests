@@ -2,6 +2,20 @@
 import server/scenarios { CommandResult, run_command }
 import ./main { with_decks }
 
+// The whole file for some paths, on a sheet of this size whose view box is `view`.
+fn svg_file(width: Str, height: Str, view: [Int; 4], paths: Str) -> Text {
+  [left, top, across, down] = view
+  """
+    <svg xmlns="http://www.w3.org/2000/svg" width="{width}" height="{height}" viewBox="{left} {top} {across} {down}">
+    <rect x="{left}" y="{top}" width="{across}" height="{down}" fill="white"/>
+    <g fill="none" stroke="black" stroke-width="3" stroke-linecap="round" stroke-linejoin="round">
+    {paths}
+    </g>
+    </svg>
+
+    """
+}
+
 test "an outline is one stroke, among the curves in the deck's order" with scenarios {
   with_decks(() => {
     input = """
@@ -14,20 +28,14 @@ test "an outline is one stroke, among the curves in the deck's order" with scena
       line to=10,20
       curve post x=00 y=7F at=120,0 sweeps=30
       """
-    stdout = """
-      <svg xmlns="http://www.w3.org/2000/svg" width="22.0mm" height="22.4mm" viewBox="-50 -174 220 224">
-      <rect x="-50" y="-174" width="220" height="224" fill="white"/>
-      <g fill="none" stroke="black" stroke-width="3" stroke-linecap="round" stroke-linejoin="round">
+    stdout = svg_file("22.0mm", "22.4mm", [-50, -174, 220, 224], """
       <path d="M0,0 l0,0
       120,0"/>
       <path d="M10,-20 l0,0
       100,0 0,-40 -64,-64 -36,36 0,68"/>
       <path d="M120,0 l0,0
       0,-30"/>
-      </g>
-      </svg>
-
-      """
+      """)
     stderr = "-:2: gable: closes exactly, after 308 pen steps\n"
     expect run_command("draw -", input: input) == CommandResult { stdout, stderr }
   })
@@ -40,16 +48,10 @@ test "a motor takes a step for a pulse of either source" with scenarios {
       01 02 7F 00 00 000001  # pulses in sweeps 2, 6, 10 and 14
       02 03 7F 00 00 000001  # in sweeps 4 and 12
       """
-    stdout = """
-      <svg xmlns="http://www.w3.org/2000/svg" width="10.6mm" height="11.6mm" viewBox="-40 -70 106 116">
-      <rect x="-40" y="-70" width="106" height="116" fill="white"/>
-      <g fill="none" stroke="black" stroke-width="3" stroke-linecap="round" stroke-linejoin="round">
+    stdout = svg_file("10.6mm", "11.6mm", [-40, -70, 106, 116], """
       <path d="M10,-20 l0,0
       0,1 1,1 0,1 1,1 0,1 1,1 0,3 1,1 0,1 1,1 0,1 1,1 0,2"/>
-      </g>
-      </svg>
-
-      """
+      """)
     stderr = "-:1: lean: misses closing by 17.09 steps (x +6, y -16), after 16 pen steps\n"
     expect run_command("draw -", input: input) == CommandResult { stdout, stderr }
   })
@@ -61,16 +63,10 @@ test "a motor stands still in a sweep where its sources cancel" with scenarios {
       curve stairs x=7F+81 y=01 sweeps=8
       01 02 7F 00 00 000001
       """
-    stdout = """
-      <svg xmlns="http://www.w3.org/2000/svg" width="10.6mm" height="10.2mm" viewBox="-50 -52 106 102">
-      <rect x="-50" y="-52" width="106" height="102" fill="white"/>
-      <g fill="none" stroke="black" stroke-width="3" stroke-linecap="round" stroke-linejoin="round">
+    stdout = svg_file("10.6mm", "10.2mm", [-50, -52, 106, 102], """
       <path d="M0,0 l0,0
       1,0 0,-1 3,0 0,-1 2,0"/>
-      </g>
-      </svg>
-
-      """
+      """)
     expect run_command("draw -", input: input) == CommandResult { stdout }
   })
 }
@@ -81,15 +77,7 @@ test "motors whose sources always cancel leave a dot" with scenarios {
       curve still x=81+01 y=7F+FF at=3,4 sweeps=50 closed
       01 03 7F 00 00 000005
       """
-    stdout = """
-      <svg xmlns="http://www.w3.org/2000/svg" width="10.0mm" height="10.0mm" viewBox="-47 -54 100 100">
-      <rect x="-47" y="-54" width="100" height="100" fill="white"/>
-      <g fill="none" stroke="black" stroke-width="3" stroke-linecap="round" stroke-linejoin="round">
-      <path d="M3,-4 l0,0"/>
-      </g>
-      </svg>
-
-      """
+    stdout = svg_file("10.0mm", "10.0mm", [-47, -54, 100, 100], `<path d="M3,-4 l0,0"/>`)
     stderr = "-:1: still: closes exactly, after 0 pen steps\n"
     expect run_command("draw -", input: input) == CommandResult { stdout, stderr }
   })

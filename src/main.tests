@@ -37,7 +37,6 @@ test "bad input exits with 2, and lost output with 3" with scenarios {
       == CommandResult { exit_code: 2, stderr: "-:3: this curve has no integrator 03\n" }
     expect run_command("draw nowhere")
       == CommandResult { exit_code: 2, stderr: "dda: \"nowhere\": no such file or folder\n" }
-    expect run_command("draw slope -o ./slope") == spared
     expect run_command("draw").exit_code == 2
     expect run_command("draw slope -o no/folder.svg").exit_code == 3
   })
@@ -53,21 +52,21 @@ test "a deck that can't be reached is bad input, with or without -o" with scenar
 
 // Mistakes in a deck
 
-test "a mistake in a later curve is found before an earlier one runs" with scenarios {
+test "a mistake under a later card is found before anything runs or is printed" with scenarios {
   with_decks(() => {
+    (later, stderr) = each(
+      (
+        "curve c x=00 y=00 sweeps=1\n01 02\n",
+        "-:4: expected a curve's card, or a word of 16 hexadecimal digits\n",
+      ),
+      (
+        "outline edge\nline to=100,0\n01 0A 7F 00 00 000001\n",
+        "-:5: an instruction word can't be in an outline\n",
+      ),
+    )
     command = each("draw -", "draw - -o old.svg", "show -", "list -", "wire -")
-    stderr = "-:4: expected a curve's card, or a word of 16 hexadecimal digits\n"
-    expect run_command(command, input: "{runaway}curve c x=00 y=00 sweeps=1\n01 02\n")
-      == CommandResult { exit_code: 2, stderr }
+    expect run_command(command, input: "{runaway}{later}") == CommandResult { exit_code: 2, stderr }
     expect read_file("old.svg") == "old"
-  })
-}
-
-test "a mistake in a later outline is found before anything runs or is printed" with scenarios {
-  with_decks(() => {
-    input = "{runaway}outline edge\nline to=100,0\n01 0A 7F 00 00 000001\n"
-    expect run_command(each("draw -", "show -", "list -", "wire -"), input: input)
-      == CommandResult { exit_code: 2, stderr: "-:5: an instruction word can't be in an outline\n" }
   })
 }
 
@@ -98,8 +97,7 @@ test "a card that has closed where its name belongs is refused" with scenarios {
   })
 }
 
-test "names that are like a setting stay, and notes that aren't a deck are replaced"
-    with scenarios {
+test "a name that's only like a setting is accepted" with scenarios {
   with_decks(() => {
     input = """
       curve Closed x=7F+7F y=00 sweeps=10 closed
@@ -107,14 +105,20 @@ test "names that are like a setting stay, and notes that aren't a deck are repla
       line to=3,4
       curve x x=7F y=00 sweeps=1
       """
-    write_file("notes.dda", "outline of the week's work\n")
     stderr = "-:1: Closed: misses closing by 20.00 steps (x +20, y 0), after 20 pen steps\n"
-    expect run_command("draw - -o notes.dda", input: input) == CommandResult { stderr }
-    expect read_file("notes.dda") == run_command("draw -", input: input).stdout
+    expect run_command("draw - -o out.svg", input: input) == CommandResult { stderr }
+    expect read_file("out.svg") == run_command("draw -", input: input).stdout
   })
 }
 
 // A drawing never replaces a deck
+
+test "a deck isn't replaced by its own drawing" with scenarios {
+  with_decks(() => {
+    expect run_command("draw slope -o ./slope") == spared
+    expect read_file("slope") == slope
+  })
+}
 
 test "a deck that came on standard input isn't replaced by its drawing" with scenarios {
   with_decks(() => {
@@ -145,6 +149,14 @@ test "a mistake in the deck being drawn is reported before -o's deck" with scena
   with_decks(() => {
     expect run_command("draw - -o slope", input: "# nothing\n")
       == CommandResult { exit_code: 2, stderr: "-:1: the deck has no curves\n" }
+  })
+}
+
+test "notes that only begin like a deck are replaced" with scenarios {
+  with_decks(() => {
+    write_file("notes.dda", "outline of the week's work\n")
+    expect run_command("draw slope -o notes.dda") == CommandResult {}
+    expect read_file("notes.dda") == run_command("draw slope").stdout
   })
 }
 
