@@ -57,6 +57,17 @@ test "a motor takes a step for a pulse of either source" with scenarios {
   })
 }
 
+test "the motors take their first steps together, and then any second one" with scenarios {
+  with_decks(() => {
+    stdout = svg_file("10.4mm", "10.2mm", [-50, -50, 104, 102], """
+      <path d="M0,0 l0,0
+      1,1 1,0 1,1 1,0"/>
+      """)
+    expect run_command("draw -", input: "curve lope x=7F+7F y=FF sweeps=2\n")
+      == CommandResult { stdout }
+  })
+}
+
 test "a motor stands still in a sweep where its sources cancel" with scenarios {
   with_decks(() => {
     input = """
@@ -87,5 +98,20 @@ test "show sketches the drawing, unless the run overflows" with scenarios {
   with_decks(() => {
     expect run_command("show slope") == CommandResult { stdout: "⠔⠊⠁\n" }
     expect run_command("show both") == run_command("draw both")
+  })
+}
+
+test "show sketches an outline and a curve together, and reports the miss" with scenarios {
+  with_decks(() => {
+    input = """
+      outline gusset closed
+      line to=11,0
+      line to=11,11
+      line to=0,0
+      curve post x=00 y=FF at=16,4 sweeps=4
+      """
+    stdout = "    ⡠⢺\n  ⡠⠊ ⢸  ⡀\n⣠⣊⣀⣀⣀⣸  ⡇\n"
+    stderr = "-:1: gusset: closes exactly, after 33 pen steps\n"
+    expect run_command("show -", input: input) == CommandResult { stdout, stderr }
   })
 }

@@ -1,5 +1,5 @@
 // What `list` and `wire` print, on decks that were worked by hand.
-import server/scenarios { CommandResult, run_command }
+import server/scenarios { CommandResult, run_command, write_file }
 import ./main { with_decks }
 
 test "list decodes the words, even of a deck that would overflow" with scenarios {
@@ -66,6 +66,15 @@ test "wire prints a hand-wired curve in one spelling, without running it" with s
   })
 }
 
+test "wire drops odd spacing, signs and zeros, but keeps the source 80" with scenarios {
+  with_decks(() => {
+    card = "curve\tz x=80 y=01+80\u{c}sweeps=007 at=-0,+5 # two"
+    write_file("odd.dda", "\u{feff}# one\r{card}\r\n0104ff8000800000\n")
+    stdout = "curve z x=80 y=01+80 at=0,5 sweeps=7\n01 04 FF 80 00 000000\n"
+    expect run_command("wire odd.dda") == CommandResult { stdout }
+  })
+}
+
 test "wire prints both of a motor's sources in order, even if one is none" with scenarios {
   with_decks(() => {
     input = """
@@ -78,6 +87,22 @@ test "wire prints both of a motor's sources in order, even if one is none" with 
       curve ramp x=FF+0B y=0B+00 at=0,0 sweeps=40
       0B 03 7F 00 00 000003
       curve base-1 x=FF y=00 at=0,0 sweeps=25
+
+      """
+    expect run_command("wire -", input: input) == CommandResult { stdout }
+  })
+}
+
+test "wire names an outline's curves for their pieces, and drops its closed" with scenarios {
+  with_decks(() => {
+    input = "outline hook closed\nline to=100,-37\narc to=60,-79 around=60,-37 cw\n"
+    stdout = """
+      curve hook-1 x=7F y=81 at=0,0 sweeps=100
+      01 17 7F 00 00 2F5C29
+      curve hook-2 x=01 y=82 at=100,-37 sweeps=1596
+      01 0A 7F 82 00 000000
+      02 0A 7F 01 00 000028
+      curve hook-2 x=00 y=FF at=60,-77 sweeps=2
 
       """
     expect run_command("wire -", input: input) == CommandResult { stdout }

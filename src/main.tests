@@ -42,6 +42,14 @@ test "bad input exits with 2, and lost output with 3" with scenarios {
   })
 }
 
+test "a drawing that can't be saved says why" with scenarios {
+  with_decks(() => {
+    stderr = "dda: \"no/folder.svg\": no such file or folder\n"
+    expect run_command("draw - -o no/folder.svg", input: "outline a\nline to=3,4\n")
+      == CommandResult { exit_code: 3, stderr }
+  })
+}
+
 test "a deck that can't be reached is bad input, with or without -o" with scenarios {
   with_decks(() => {
     main_host().edit_disk(disk => { disk.denied = ["slope"] })
@@ -67,6 +75,14 @@ test "a mistake under a later card is found before anything runs or is printed" 
     command = each("draw -", "draw - -o old.svg", "show -", "list -", "wire -")
     expect run_command(command, input: "{runaway}{later}") == CommandResult { exit_code: 2, stderr }
     expect read_file("old.svg") == "old"
+  })
+}
+
+test "a number that's used twice is a mistake on the second word's line" with scenarios {
+  with_decks(() => {
+    input = "curve a x=01 y=00 sweeps=1\n01 04 7F 00 00 000001\n\n01 05 7F 00 00 000001\n"
+    expect run_command("list -", input: input)
+      == CommandResult { exit_code: 2, stderr: "-:4: this curve already has an integrator 01\n" }
   })
 }
 

@@ -23,6 +23,21 @@ test "a curve that overflows after an outline leaves no drawing" with scenarios 
   })
 }
 
+test "of two overflows the lower number is named, after an earlier curve's miss" with scenarios {
+  with_decks(() => {
+    input = """
+      curve first x=7F y=00 sweeps=3 closed
+      curve twin x=7F y=00 sweeps=9
+      09 03 00 7F 00 000004
+      05 03 00 FF FF 800001
+      """
+    stderr = "-:1: first: misses closing by 3.00 steps (x +3, y 0), after 3 pen steps\n"
+      + "-:2: twin: integrator 05 overflowed on sweep 4: "
+      + "Y reached -9, but its 3-bit register holds up to ±7\n"
+    expect run_command("show -", input: input) == CommandResult { exit_code: 1, stderr }
+  })
+}
+
 // Warnings
 
 test "poor scaling is warned of, and the words' order changes nothing" with scenarios {
@@ -40,6 +55,24 @@ test "poor scaling is warned of, and the words' order changes nothing" with scen
       "-:1: c: warning: integrator 0A never used its top 3 bits: "
         + "Y peaked at 60, and its 9-bit register holds up to ±511",
     ]
+  })
+}
+
+test "one peak gets each warning, by the register's length and its pulses" with scenarios {
+  with_decks(() => {
+    input = """
+      curve c x=0A y=03 sweeps=31
+      0A 08 7F 7F 00 000000
+      04 05 00 00 00 00001F
+      03 05 7F 7F 00 000000
+      """
+    stderr = "-:1: c: warning: integrator 03 nearly overflowed: "
+      + "Y peaked at 31, and its 5-bit register holds up to ±31\n"
+      + "-:1: c: warning: integrator 04 never emitted a pulse: "
+      + "Y peaked at 31, and its 5-bit register holds up to ±31\n"
+      + "-:1: c: warning: integrator 0A never used its top 3 bits: "
+      + "Y peaked at 31, and its 8-bit register holds up to ±255\n"
+    expect run_command("draw - -o c.svg", input: input) == CommandResult { stderr }
   })
 }
 
