@@ -82,8 +82,13 @@ test "a run stops in the sweep where a value outgrows its register, and not befo
   expect outcome([0x7e_17_7f_ff_ff_fffffc], [0x00], [0x7e], 9) == :overflowed(2, 126, -8_388_608)
 }
 
+fn only_curve(text: Str) -> Setup {
+  [:curve(setup)] = deck.parse(text).map(figure => figure.shape) else panic("expected one curve")
+  setup
+}
+
 test "the example spiral stays near the true curve, for all of its eight turns" {
-  [:curve(spiral)] = deck.parse(spiral_deck) else panic("expected one curve")
+  spiral = only_curve(spiral_deck)
   var angle = 0.0
   run(spiral.panel, spiral.network).stroke.each_point(pen => {
     bearing = F64(pen.y).atan2(F64(pen.x))
@@ -95,7 +100,7 @@ test "the example spiral stays near the true curve, for all of its eight turns" 
 }
 
 test "the example cycloid stays near the true curve, for all of its three arches" {
-  [:curve(cycloid)] = deck.parse(cycloid_deck) else panic("expected one curve")
+  cycloid = only_curve(cycloid_deck)
   stroke = run(cycloid.panel, cycloid.network).stroke
 
   // A point of the true curve has to be near each of the pen's, and they have to come in order.

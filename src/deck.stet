@@ -13,6 +13,7 @@
 must only panic explicitly
 
 import ./curve { Motor, Panel, Setup }
+import ./figure { Figure, Heading }
 import ./network { Network, WiringFault }
 import ./outline { BadPiece, Outline }
 import ./plotter { Point }
@@ -20,15 +21,6 @@ import ./word { BadWord, Instruction, Source }
 
 const word_digits = 16
 const name_characters = ascii_set_where(c => c is 'a'..='z' | 'A'..='Z' | '0'..='9' | '-' | '_')
-
-// `line` is where its card is. A closed curve is one that's meant to end where it began.
-pub data Curve { name: Text, line: Int, is_closed: Bool, panel: Panel, network: Network }
-
-// An outline, with the rest of what its card says.
-pub data NamedOutline { name: Text, line: Int, is_closed: Bool, outline: Outline }
-
-// A card and all that follows it, which is drawn as one stroke.
-pub type Figure = curve(Curve) | outline(NamedOutline)
 
 pub data Mistake { line: Int, problem: Problem }
 
@@ -107,39 +99,6 @@ pub fn Problem.message(self) -> Text {
   }
 }
 
-// Calls `visit` with each of the curves that draw a figure, in order.
-pub fn Figure.each_curve<E>(self, visit: fn(Curve) fails E) {
-  match self {
-    :curve(curve) => visit(curve)
-    :outline(named) => for at, piece in named.outline.pieces {
-      for setup in piece.wire() {
-        Setup { panel, network } = setup
-        visit(Curve {
-          name: "{named.name}-{at + 1}",
-          line: named.line,
-          is_closed: false,
-          panel,
-          network,
-        })
-      }
-    }
-  }
-}
-
-// Writes a curve's card and its words, as `parse` would read them back.
-pub fn Curve.spell(self) -> Text {
-  Panel { x, y, start, sweeps } = @panel
-  var text = "curve {@name} x={spell_motor(x)} y={spell_motor(y)} at={start.x},{start.y}"
-  text.add(" sweeps={sweeps}{if @is_closed { " closed" } else { "" }}\n")
-  for integrator in @network.integrators { text.add("{word.spell(integrator.instruction)}\n") }
-  text
-}
-
-fn spell_motor(motor: Motor) -> Text {
-  first = word.label(motor.first)
-  if motor.second is some(second) { "{first}+{word.label(second)}" } else { first }
-}
-
 // A line that has more than a comment, split at its spaces.
 data Line { number: Int, parts: List<Str> }
 
@@ -171,7 +130,7 @@ pub fn could_begin_with(start: [u8]) -> Bool {
 pub fn parse(text: Str) -> List<Figure> fails Mistake {
   claim if succeeds {
     result.size > 0 and every each in result {
-      if each is :curve(wired) { wired.network.is_fresh() }
+      if each.shape is :curve(setup) { setup.network.is_fresh() }
     }
   }
 
@@ -187,9 +146,9 @@ pub fn parse(text: Str) -> List<Figure> fails Mistake {
   while rest.first() is some(card) {
     end = 1 + (rest[1..].find_where(line => line.is_card()) else rest.size - 1)
     if card.keyword() is some(:curve) {
-      figures.push(:curve(parse_curve(card, rest[1..end])))
+      figures.push(parse_curve(card, rest[1..end]))
     } else {
-      figures.push(:outline(parse_outline(card, rest[1..end])))
+      figures.push(parse_outline(card, rest[1..end]))
     }
 
     rest = rest[end..]
@@ -198,8 +157,8 @@ pub fn parse(text: Str) -> List<Figure> fails Mistake {
   figures
 }
 
-fn parse_curve(card: Line, words: [Line]) -> Curve fails Mistake {
-  (name, given) = parse_card(:curve, card) catch problem { fail card.mistake(problem) }
+fn parse_curve(card: Line, words: [Line]) -> Figure fails Mistake {
+  (heading, given) = parse_card(:curve, card) catch problem { fail card.mistake(problem) }
   panel = Panel { x: given.x, y: given.y, start: given.at, sweeps: given.sweeps }
 
   instructions = words.map(line => parse_instruction(line))
@@ -210,11 +169,11 @@ fn parse_curve(card: Line, words: [Line]) -> Curve fails Mistake {
     }
   }
 
-  Curve { name, line: card.number, is_closed: given.has(:closed), panel, network: wired }
+  Figure { heading, shape: :curve(Setup { panel, network: wired }) }
 }
 
-fn parse_outline(card: Line, pieces: [Line]) -> NamedOutline fails Mistake {
-  (name, given) = parse_card(:outline, card) catch problem { fail card.mistake(problem) }
+fn parse_outline(card: Line, pieces: [Line]) -> Figure fails Mistake {
+  (heading, given) = parse_card(:outline, card) catch problem { fail card.mistake(problem) }
   if pieces.is_empty() { fail card.mistake(:no_pieces) }
 
   var outline = Outline.new(given.at)
@@ -227,7 +186,7 @@ fn parse_outline(card: Line, pieces: [Line]) -> NamedOutline fails Mistake {
     }
   }
 
-  NamedOutline { name, line: card.number, is_closed: given.has(:closed), outline }
+  Figure { heading, shape: :outline(outline) }
 }
 
 fn add_piece(edit outline: Outline, line: Line) {
@@ -241,12 +200,13 @@ fn add_piece(edit outline: Outline, line: Line) {
   outline.add_arc(given.to, given.around, given.has(:cw))
 }
 
-// Returns a card's name and its settings.
-fn parse_card(keyword: Keyword, card: Line) -> (Text, Settings) fails Problem {
+fn parse_card(keyword: Keyword, card: Line) -> (Heading, Settings) fails Problem {
   name = card.parts.get(1) else fail :bad_name(keyword)
   if not name.bytes.all(c => name_characters.has(c)) { fail :bad_name(keyword) }
   if name == Setting.closed.name { fail :named_closed }
-  (name, parse_settings(keyword, card.parts[2..]))
+
+  given = parse_settings(keyword, card.parts[2..])
+  (Heading { name, line: card.number, is_closed: given.has(:closed) }, given)
 }
 
 const origin = Point { x: 0, y: 0 }

@@ -11,7 +11,7 @@ fn complaint(text: Str) -> Text {
 }
 
 test "a deck with every part of the format" {
-  curves = parse("""
+  figures = parse("""
     # Two curves.
     curve rim closed sweeps=6434 x=01 y=82 at=-800,15  # in any order
 
@@ -19,9 +19,13 @@ test "a deck with every part of the format" {
       010A7F8200800001\r
     curve rule_2-b x=7F y=ff sweeps=4294967295
     """)
-  [:curve(rim), :curve(rule)] = curves else panic("expected two curves")
+  expect figures.map(figure => figure.heading) == [
+    Heading { name: "rim", line: 2, is_closed: true },
+    Heading { name: "rule_2-b", line: 6, is_closed: false },
+  ]
 
-  expect rim.name == "rim" and rim.line == 2 and rim.is_closed
+  [:curve(rim), :curve(rule)] =
+    figures.map(figure => figure.shape) else panic("expected two curves")
   expect rim.panel == Panel {
     x: Motor { first: 0x01 },
     y: Motor { first: 0x82 },
@@ -34,7 +38,7 @@ test "a deck with every part of the format" {
     Instruction { number: 2, length: 10, dx: 0x7f, dy: [0x01, 0], y: 800 },
   ]
 
-  expect rule.name == "rule_2-b" and not rule.is_closed and rule.network.integrators.is_empty()
+  expect rule.network.integrators.is_empty()
   expect rule.panel == Panel {
     x: Motor { first: 0x7f },
     y: Motor { first: 0xff },
@@ -176,27 +180,29 @@ test "dimensions that span the whole 32-bit range are refused like any others" {
 }
 
 fn as_card(figure: Figure) -> Card {
-  match figure {
-    :curve(read) => curve_as_card(read)
-    :outline(read) => Card {
-      name: read.name,
-      line: read.line,
-      at: (read.outline.start.x, read.outline.start.y),
-      is_closed: read.is_closed,
-      pieces: read.outline.pieces.map(piece => match piece {
-        :line(_, to) => Piece { to: (to.x, to.y) }
-        :arc(arc) => Piece {
-          to: (arc.to.x, arc.to.y),
-          around: (arc.around.x, arc.around.y),
-          is_clockwise: arc.is_clockwise,
-        }
-      }),
-    }
+  Heading { name, line, is_closed } = figure.heading
+  bare = Card { name, line, is_closed }
+  match figure.shape {
+    :curve(setup) => with_curve(bare, setup)
+    :outline(outline) => with_outline(bare, outline)
   }
 }
 
-fn curve_as_card(read: Curve) -> Card {
-  words = read.network.integrators.map(each => {
+fn with_outline(bare: Card, outline: Outline) -> Card {
+  pieces = outline.pieces.map(piece => match piece {
+    :line(_, to) => Piece { to: (to.x, to.y) }
+    :arc(arc) => Piece {
+      to: (arc.to.x, arc.to.y),
+      around: (arc.around.x, arc.around.y),
+      is_clockwise: arc.is_clockwise,
+    }
+  })
+
+  Card { ..bare, at: (outline.start.x, outline.start.y), pieces }
+}
+
+fn with_curve(bare: Card, setup: Setup) -> Card {
+  words = setup.network.integrators.map(each => {
     unit = each.instruction
     var bits = 0
     for byte in [unit.number, unit.length, unit.dx, unit.dy[0], unit.dy[1]] {
@@ -206,15 +212,13 @@ fn curve_as_card(read: Curve) -> Card {
     u64(bits * 0x100_0000 + if unit.y < 0 { 0x80_0000 - unit.y } else { unit.y })
   })
 
-  panel = read.panel
+  panel = setup.panel
   Card {
-    name: read.name,
-    line: read.line,
+    ..bare,
     x: as_sources(panel.x),
     y: as_sources(panel.y),
     at: (panel.start.x, panel.start.y),
     sweeps: panel.sweeps,
-    is_closed: read.is_closed,
     words,
   }
 }
@@ -311,16 +315,6 @@ test "a deck could begin with its own start, wherever that's cut off" (seed: u32
 
 test "a drawing or other text is told from a deck by its first word" {
   expect not could_begin_with(each("<svg xm", "# curve\r\n curves", "\0\0\0", "line to=1,1"))
-}
-
-test "a curve that's spelled out again says what it did" (seed: u32) {
-  var rng = random.new(seed)
-  deck = drawn.any_deck(edit rng)
-  for i, figure in parse(deck.text) {
-    :curve(each) = figure else continue
-    reading = plain_reader.read(each.spell())
-    expect reading.faults == [] and reading.cards == [Card { ..deck.cards[i], line: 1 }]
-  }
 }
 
 test "a deck says the same whichever line ends it's saved with" (seed: u32) {

@@ -1,14 +1,16 @@
-// Shows what a deck's words mean, without running them.
-import ./deck { Curve }
+// Writes a curve as text: what its words mean, for `list`, or as a deck has it, for `wire`.
+must only panic explicitly
+
+import ./curve { Motor, Panel, Setup }
+import ./figure { Heading }
 import ./word { Instruction, Source, label }
 
-pub fn describe(curve: Curve) -> Text {
-  panel = curve.panel
-  sweeps = Int(panel.sweeps).with_noun("sweep", "sweeps")
-  var text = "{curve.name}: {sweeps} from ({panel.start.x}, {panel.start.y})"
-  text.add(", pen x {streams(panel.x.sources())}, y {streams(panel.y.sources())}")
-  text.add(if curve.is_closed { ", closed\n" } else { "\n" })
-  for integrator in curve.network.integrators { text.add("  {row(integrator.instruction)}\n") }
+pub fn describe(heading: Heading, setup: Setup) -> Text {
+  Panel { x, y, start, sweeps } = setup.panel
+  var text = "{heading.name}: {Int(sweeps).with_noun("sweep", "sweeps")}"
+  text.add(" from ({start.x}, {start.y}), pen x {streams(x.sources())}, y {streams(y.sources())}")
+  text.add(if heading.is_closed { ", closed\n" } else { "\n" })
+  for integrator in setup.network.integrators { text.add("  {row(integrator.instruction)}\n") }
   text
 }
 
@@ -27,4 +29,18 @@ fn stream(source: Source) -> Text? {
   sign = if source >= word.reversed { "-" } else { "+" }
   if word.emitter(source) is some(number) { return "{sign}{label(number)}" }
   if (source & ~word.reversed) == word.clock { "{sign}clock" } else { none }
+}
+
+// Writes a curve's card and its words, as `deck.parse` would read them back.
+pub fn spell(heading: Heading, setup: Setup) -> Text {
+  Panel { x, y, start, sweeps } = setup.panel
+  var text = "curve {heading.name} x={spell_motor(x)} y={spell_motor(y)} at={start.x},{start.y}"
+  text.add(" sweeps={sweeps}{if heading.is_closed { " closed" } else { "" }}\n")
+  for each in setup.network.integrators { text.add("{word.spell(each.instruction)}\n") }
+  text
+}
+
+fn spell_motor(motor: Motor) -> Text {
+  first = label(motor.first)
+  if motor.second is some(second) { "{first}+{label(second)}" } else { first }
 }

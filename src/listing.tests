@@ -1,6 +1,10 @@
-// What `list` and `wire` print, on decks that were worked by hand.
+// What `list` and `wire` print.
+import random
 import server/scenarios { CommandResult, run_command, write_file }
+import ./deck
+import ./drawn
 import ./main { with_decks }
+import ./plain_reader { Card }
 
 test "list decodes the words, even of a deck that would overflow" with scenarios {
   with_decks(() => {
@@ -107,4 +111,14 @@ test "wire names an outline's curves for their pieces, and drops its closed" wit
       """
     expect run_command("wire -", input: input) == CommandResult { stdout }
   })
+}
+
+test "a curve that's spelled out again says what it did" (seed: u32) {
+  var rng = random.new(seed)
+  written = drawn.any_deck(edit rng)
+  for i, figure in deck.parse(written.text) {
+    :curve(setup) = figure.shape else continue
+    reading = plain_reader.read(spell(figure.heading, setup))
+    expect reading.faults == [] and reading.cards == [Card { ..written.cards[i], line: 1 }]
+  }
 }

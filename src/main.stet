@@ -1,7 +1,8 @@
 import cli
 import io
-import ./curve
-import ./deck { Curve, Figure, NamedOutline }
+import ./curve { Setup }
+import ./deck
+import ./figure { Figure, Heading }
 import ./listing
 import ./outline { Outline }
 import ./plotter { Stroke }
@@ -102,7 +103,7 @@ fn holds_deck(path: Path) -> Bool {
 // Runs all of a deck's curves before anything is drawn, so that an overflow leaves no drawing.
 fn run_deck(file: cli.FileOrDash, figures: [Figure]) -> List<Stroke> {
   proved require every each in figures {
-    if each is :curve(wired) { wired.network.is_fresh() }
+    if each.shape is :curve(setup) { setup.network.is_fresh() }
   }
 
   claim fails == (curve.run failed)
@@ -114,35 +115,52 @@ fn run_deck(file: cli.FileOrDash, figures: [Figure]) -> List<Stroke> {
   }
 
   var strokes = List<Stroke>()
-  for figure in figures {
-    strokes.push(match figure {
-      :curve(each) => run_curve("{file.text()}:{each.line}: {each.name}", each)
-      :outline(each) => run_outline("{file.text()}:{each.line}: {each.name}", each)
-    })
-  }
-
+  for figure in figures { strokes.push(run_figure(file, figure)) }
   strokes
 }
 
 spec fn is_drawn(stroke: Stroke, figure: Figure) -> Bool {
-  match figure {
-    :curve(each) => curve.is_drawn(stroke, each.network.program(), each.panel)
-    :outline(each) => each.outline.is_spanned_by(stroke)
+  match figure.shape {
+    :curve(setup) => curve.is_drawn(stroke, setup.network.program(), setup.panel)
+    :outline(outline) => outline.is_spanned_by(stroke)
   }
 }
 
-// `place` begins each message.
-fn run_curve(place: Str, wired: Curve) -> Stroke {
-  proved require wired.network.is_fresh()
+fn run_figure(file: cli.FileOrDash, figure: Figure) -> Stroke {
+  proved require if figure.shape is :curve(setup) { setup.network.is_fresh() }
 
   claim fails == (curve.run failed)
   claim if fails { fails :overflow }
-  claim if succeeds { curve.is_drawn(result, wired.network.program(), wired.panel) }
+  claim if succeeds { is_drawn(result, figure) }
 
-  // A miss is measured on the stroke that was just drawn.
-  claim before report.closure(stroke) { last curve.run returned plot and stroke == plot.stroke }
+  // A miss is measured on the stroke that was just drawn, which for an outline is the whole of it.
+  claim before report.closure(measured) {
+    match figure.shape {
+      :curve(_) => last curve.run returned plot and measured == plot.stroke
+      :outline(_) => last Outline.draw returned whole and measured == whole
+    }
+  }
 
-  plot = curve.run(wired.panel, wired.network) catch stopped {
+  place = "{file.text()}:{figure.heading.line}: {figure.heading.name}"
+  stroke = match figure.shape {
+    :curve(setup) => run_curve(place, setup)
+    :outline(outline) => outline.draw()
+  }
+
+  if figure.heading.is_closed { tell("{place}: {report.closure(stroke)}") }
+  stroke
+}
+
+// Runs a hand-wired curve, and tells of an overflow or of poor scaling. `place` begins each
+// message.
+fn run_curve(place: Str, setup: Setup) -> Stroke {
+  proved require setup.network.is_fresh()
+
+  claim fails == (curve.run failed)
+  claim if fails { fails :overflow }
+  claim if succeeds { curve.is_drawn(result, setup.network.program(), setup.panel) }
+
+  plot = curve.run(setup.panel, setup.network) catch stopped {
     stop(:overflow, "{place}: {report.overflow(stopped)}")
   }
 
@@ -152,17 +170,7 @@ fn run_curve(place: Str, wired: Curve) -> Stroke {
     }
   }
 
-  if wired.is_closed { tell("{place}: {report.closure(plot.stroke)}") }
   take plot.stroke
-}
-
-fn run_outline(place: Str, named: NamedOutline) -> Stroke {
-  // The miss is that of the whole outline.
-  claim before report.closure(measured) { last Outline.draw returned whole and measured == whole }
-
-  stroke = named.outline.draw()
-  if named.is_closed { tell("{place}: {report.closure(stroke)}") }
-  stroke
 }
 
 fn draw(file: cli.FileOrDash, out: Path?) {
@@ -182,9 +190,13 @@ fn show(file: cli.FileOrDash) {
 }
 
 // Prints each of a deck's curves, with those that its outlines become.
-fn print_curves(file: cli.FileOrDash, text: fn(Curve) -> Text) {
+fn print_curves(file: cli.FileOrDash, text: fn(Heading, Setup) -> Text) {
   figures = load(file)
-  io.with_stdout(add => for figure in figures { figure.each_curve(each => add(text(each))) })
+  io.with_stdout(add => {
+    for figure in figures {
+      figure.each_curve((heading, setup) => add(text(heading, setup)))
+    }
+  })
 }
 
 fn main() -> u8 {
@@ -201,7 +213,7 @@ fn main() -> u8 {
       :draw(file, options) => draw(file, options.out?.path())
       :show(file) => show(file)
       :list(file) => print_curves(file, listing.describe)
-      :wire(file) => print_curves(file, each => each.spell())
+      :wire(file) => print_curves(file, listing.spell)
     }
   } catch e {
     return match e {
