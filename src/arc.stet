@@ -1,10 +1,12 @@
 // Wires the machine to draw an arc. A circle takes the pen round to the direction of the arc's end,
 // and then a line of a few steps makes up any difference.
 import ./circle { Turn, max_radius, square, x_motor, y_motor }
-import ./curve { Motor, Panel, Setup }
+import ./curve { Panel }
 import ./equations
 import ./line
+import ./motor { Motor }
 import ./plotter { Point }
+import ./setup { Setup, is_chain }
 import ./word { reversed }
 
 // How much the distances of an arc's ends from its centre may differ.
@@ -82,7 +84,7 @@ fn Arc.place(self, offset: Point) -> Point {
 pub fn Arc.wire(self) -> List<Setup> {
   require @flaw() is none
 
-  claim curve.is_chain(result, @from, @to)
+  claim is_chain(result, @from, @to)
 
   turn = @plan() else return [line.wire(@from, @to)]
   (start, stop) = (@place(turn.start), @place(turn.stop))

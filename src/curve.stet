@@ -1,72 +1,14 @@
 // A curve is one run of the machine: a network, and those of its streams that drive the pen.
+part proofs/curve
+
 import ./equations
+import ./motor { Motor }
 import ./network { Network, Overflow }
-import ./plotter { Drive, Point, Step, Stroke }
-import ./word { Instruction, Source, no_source }
-
-// The sources that one of the pen's motors follows, as its card gives them.
-pub data Motor { first: Source, second: Source? = none }
-
-pub fn Motor.sources(self) -> [Source; 2] { [@first, @second else no_source] }
-
-inline fn Motor.drive(self, network: Network) -> Drive {
-  [first, second] = @sources()
-  network.pulse(first) + network.pulse(second)
-}
-
-// What the equations give for the motor's net pulses in one sweep, and in all the sweeps up to it.
-spec fn Motor.pulses(self, program: [Instruction], sweep: Int) -> Int {
-  equations.pulse(program, @first, sweep)
-    + if @second is some(other) { equations.pulse(program, other, sweep) } else { 0 }
-}
-
-pub spec fn Motor.travel(self, program: [Instruction], sweep: Int) -> Int {
-  equations.travel(program, @first, sweep)
-    + if @second is some(other) { equations.travel(program, other, sweep) } else { 0 }
-}
+import ./plotter { Point, Step, Stroke }
+import ./word { Instruction, Source }
 
 // The settings of the machine's panel for one curve.
 pub data Panel { x: Motor, y: Motor, start: Point, sweeps: u32 }
-
-// The machine, as the program has wired it for one run.
-pub data Setup { panel: Panel, network: Network }
-
-pub fn Setup.new(panel: Panel, program: [Instruction]) -> Setup {
-  require every i, unit in program { unit.number == i + 1 }
-
-  claim result.panel == panel and result.network.is_fresh() and result.network.program() == program
-
-  network = Network.new(program) catch _ { panic("the program's own wiring is sound") }
-  proof permutation_sorted(network.program(), program, (a, b) => a.number < b.number)
-  Setup { panel, network }
-}
-
-// Where the pen is after a sweep.
-pub spec fn Setup.x(self, sweep: Int) -> Int {
-  @panel.start.x + @panel.x.travel(@network.program(), sweep)
-}
-
-pub spec fn Setup.y(self, sweep: Int) -> Int {
-  @panel.start.y + @panel.y.travel(@network.program(), sweep)
-}
-
-// It's ready to run, it never overflows, and it leaves the pen at `end`.
-pub spec fn Setup.ends_at(self, end: Point) -> Bool {
-  @network.is_fresh()
-    and equations.fits_through(@network.program(), @panel.sweeps)
-    and @x(@panel.sweeps) == end.x
-    and @y(@panel.sweeps) == end.y
-}
-
-// Each starts where the last one ended, and together they take the pen from `from` to `to`.
-pub spec fn is_chain(setups: [Setup], from: Point, to: Point) -> Bool {
-  junction(setups, 0, to) == from
-    and every i, setup in setups { setup.ends_at(junction(setups, i + 1, to)) }
-}
-
-pub spec fn junction(setups: [Setup], done: Int, to: Point) -> Point {
-  if setups.get(done) is some(next) { next.panel.start } else { to }
-}
 
 // `network` has the registers as the last sweep left them.
 pub data Plot { stroke: Stroke, network: Network }
@@ -186,28 +128,4 @@ spec fn net_pulses(source: Source, sweeps: Int, after: Network) -> Int {
   if source % 0x80 == 0x7f { return sign * sweeps }
   at = after.integrators.find_where(each => each.instruction.number == source % 0x80) else return 0
   sign * after.integrators[at].ledger.pulses
-}
-
-// Swapping the sources of either motor, or of both, changes neither the drawing nor the miss. A run
-// that overflows has neither, and `run` claims that the motors have no say in that.
-pub proof fn swap_is_ignored(panel: Panel, x: Motor, y: Motor, network: Network) {
-  require network.is_fresh(), is_reordering(x, panel.x), is_reordering(y, panel.y)
-  require equations.fits_through(network.program(), panel.sweeps)
-
-  spec swapped = Panel { ..panel, x, y }
-  claim run(swapped, network).stroke == run(panel, network).stroke
-
-  paths_agree(network.program(), panel, swapped, panel.sweeps)
-}
-
-spec fn is_reordering(a: Motor, b: Motor) -> Bool {
-  a == b or (a.second == b.first and b.second == a.first)
-}
-
-proof fn paths_agree(program: [Instruction], a: Panel, b: Panel, sweep: Int) {
-  require is_reordering(a.x, b.x), is_reordering(a.y, b.y)
-
-  claim path(program, a, sweep) == path(program, b, sweep)
-
-  if sweep > 0 { paths_agree(program, a, b, sweep - 1) }
 }

@@ -3,6 +3,7 @@ import random
 import ./deck
 import ./drawn { any_motor, any_word }
 import ./model { Outcome }
+import ./setup { Setup }
 
 const spiral_deck: Str = embed "../examples/spiral.dda"
 const cycloid_deck: Str = embed "../examples/cycloid.dda"

@@ -12,11 +12,13 @@
 //   arc to=-400,0 around=0,0 ccw
 must only panic explicitly
 
-import ./curve { Motor, Panel, Setup }
+import ./curve { Panel }
 import ./figure { Figure, Heading }
+import ./motor { Motor }
 import ./network { Network, WiringFault }
 import ./outline { BadPiece, Outline }
 import ./plotter { Point }
+import ./setup { Setup }
 import ./word { BadWord, Instruction, Source }
 
 const word_digits = 16

@@ -1,8 +1,8 @@
 // A figure is a card and all that follows it in a deck, which is drawn as one stroke.
 must only panic explicitly
 
-import ./curve { Setup }
 import ./outline { Outline }
+import ./setup { Setup }
 
 // What a curve's card and an outline's have in common. `line` is where the card is, and a closed
 // figure is one that's meant to end where it began.

@@ -2,9 +2,11 @@
 // and an integrator that holds the slope drives the other.
 part proofs/line
 
-import ./curve { Motor, Panel, Setup }
+import ./curve { Panel }
 import ./equations
+import ./motor { Motor }
 import ./plotter { Point }
+import ./setup { Setup }
 import ./word { Instruction, Source, clock, max_length, no_source, reversed }
 
 // The furthest that a line may go, in x or in y.

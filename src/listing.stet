@@ -1,8 +1,10 @@
 // Writes a curve as text: what its words mean, for `list`, or as a deck has it, for `wire`.
 must only panic explicitly
 
-import ./curve { Motor, Panel, Setup }
+import ./curve { Panel }
 import ./figure { Heading }
+import ./motor { Motor }
+import ./setup { Setup }
 import ./word { Instruction, Source, label }
 
 pub fn describe(heading: Heading, setup: Setup) -> Text {

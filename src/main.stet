@@ -1,6 +1,6 @@
 import cli
 import io
-import ./curve { Setup }
+import ./curve
 import ./deck
 import ./figure { Figure, Heading }
 import ./listing
@@ -9,6 +9,7 @@ import ./plotter { Stroke }
 import ./preview
 import ./report
 import ./scaling
+import ./setup { Setup }
 import ./svg
 
 // Nothing is written, to a file or to standard output, after a mistake or an overflow. The only

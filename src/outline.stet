@@ -1,9 +1,10 @@
 // An outline is lines and arcs, end to end. They're given by their dimensions, and the program
 // wires the integrators that draw them.
 import ./arc { Arc, BadArc }
-import ./curve { Setup }
+import ./curve
 import ./line { max_travel }
 import ./plotter { Point, Stroke }
+import ./setup { Setup, is_chain, junction }
 
 pub type Piece = line(from: Point, to: Point) | arc(Arc)
 
@@ -33,7 +34,7 @@ fn Piece.to(self) -> Point {
 
 // The curves that draw a piece, in order.
 pub fn Piece.wire(self) -> List<Setup> {
-  claim curve.is_chain(result, @from(), @to())
+  claim is_chain(result, @from(), @to())
 
   match self {
     :line(from, to) => [line.wire(from, to)]
@@ -50,7 +51,7 @@ fn Piece.draw(self, edit stroke: Stroke) {
 
   setups = @wire()
   for done, setup in setups {
-    invariant stroke.ends_at(curve.junction(setups, done, @to()))
+    invariant stroke.ends_at(junction(setups, done, @to()))
 
     plot = curve.run(setup.panel, setup.network) catch _ { panic("a piece never overflows") }
     stroke.steps.extend(plot.stroke.steps)
