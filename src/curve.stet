@@ -16,6 +16,7 @@ pub data Plot { stroke: Stroke, network: Network }
 // Sweeps are counted from 1.
 pub data Stopped { sweep: Int, overflow: Overflow }
 
+// Sweeps the network as many times as the panel says, and moves the pen after each sweep.
 pub fn run(panel: Panel, take network: Network) -> Plot fails Stopped {
   proved require network.is_fresh()
 
@@ -117,9 +118,7 @@ spec fn nth_step(n: Int, pulses: Int) -> Int {
 
 // No pulse of either source is lost or made up.
 spec fn is_net_pulses(travel: Int, motor: Motor, sweeps: Int, after: Network) -> Bool {
-  travel
-    == net_pulses(motor.first, sweeps, after)
-      + if motor.second is some(other) { net_pulses(other, sweeps, after) } else { 0 }
+  travel == motor.total(source => net_pulses(source, sweeps, after))
 }
 
 // This doesn't use the equations. An integrator's net pulses are those in its own ledger.
