@@ -3,7 +3,7 @@
 import ./circle { Turn, max_radius, square, x_motor, y_motor }
 import ./curve { Panel }
 import ./equations
-import ./line
+import ./line { Line }
 import ./motor { Motor }
 import ./plotter { Point }
 import ./setup { Setup, is_chain }
@@ -86,13 +86,13 @@ pub fn Arc.wire(self) -> List<Setup> {
 
   claim is_chain(result, @from, @to)
 
-  turn = @plan() else return [line.wire(@from, @to)]
+  turn = @plan() else return [Line { from: @from, to: @to }.wire()]
   (start, stop) = (@place(turn.start), @place(turn.stop))
 
   var setups = List<Setup>()
-  if start != @from { setups.push(line.wire(@from, start)) }
+  if start != @from { setups.push(Line { from: @from, to: start }.wire()) }
   setups.push(@wire_circle(turn))
-  if stop != @to { setups.push(line.wire(stop, @to)) }
+  if stop != @to { setups.push(Line { from: stop, to: @to }.wire()) }
   setups
 }
 

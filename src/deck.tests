@@ -190,7 +190,7 @@ fn as_card(figure: Figure) -> Card {
 
 fn with_outline(bare: Card, outline: Outline) -> Card {
   pieces = outline.pieces.map(piece => match piece {
-    :line(_, to) => Piece { to: (to.x, to.y) }
+    :line(line) => Piece { to: (line.to.x, line.to.y) }
     :arc(arc) => Piece {
       to: (arc.to.x, arc.to.y),
       around: (arc.around.x, arc.around.y),

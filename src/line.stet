@@ -10,25 +10,46 @@ import ./setup { Setup }
 import ./word { Instruction, Source, clock, max_length, no_source, reversed }
 
 // The furthest that a line may go, in x or in y.
-pub const max_travel = 1_000_000
+const max_travel = 1_000_000
 
 const slope = 0x01
 
-// A line takes one sweep for each of its steps.
-pub fn step_count(from: Point, to: Point) -> Int {
-  max((to.x - from.x).abs(), (to.y - from.y).abs())
+pub data Line { from: Point, to: Point }
+
+pub type BadLine = empty | too_long
+
+pub fn BadLine.message(self) -> Text {
+  match self {
+    :empty => "a line can't end where it starts"
+    :too_long => "a line can go at most {max_travel.with_commas()} steps in x and in y"
+  }
 }
 
-pub fn wire(from: Point, to: Point) -> Setup {
-  require step_count(from, to) <= max_travel
+// Why the line can't be drawn, if it can't.
+pub fn Line.flaw(self) -> BadLine? {
+  // These are README.md's limits, and they don't use the constant.
+  claim (result is none)
+    == (@to != @from
+      and (@to.x - @from.x).abs() <= 1_000_000
+      and (@to.y - @from.y).abs() <= 1_000_000)
 
-  claim result.panel.start == from and result.ends_at(to)
-  claim every sweep in 0..result.panel.sweeps + 1 { is_on_course(result, to, sweep) }
+  if @from == @to { return :empty }
+  if @step_count() > max_travel { :too_long } else { none }
+}
 
-  (across, up) = (to.x - from.x, to.y - from.y)
-  (rise, steps) = (min(across.abs(), up.abs()), step_count(from, to))
+// A line takes one sweep for each of its steps.
+fn Line.step_count(self) -> Int { max((@to.x - @from.x).abs(), (@to.y - @from.y).abs()) }
+
+pub fn Line.wire(self) -> Setup {
+  require @step_count() <= max_travel
+
+  claim result.panel.start == @from and result.ends_at(@to)
+  claim every sweep in 0..result.panel.sweeps + 1 { is_on_course(result, @to, sweep) }
+
+  (across, up) = (@to.x - @from.x, @to.y - @from.y)
+  (rise, steps) = (min(across.abs(), up.abs()), @step_count())
   (x, y) = (Motor { first: drive(across, steps) }, Motor { first: drive(up, steps) })
-  panel = Panel { x, y, start: from, sweeps: u32(steps) }
+  panel = Panel { x, y, start: @from, sweeps: u32(steps) }
   setup = if 0 < rise < steps {
     Setup.new(panel, [ratio(rise, steps)])
   } else {

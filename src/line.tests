@@ -3,7 +3,7 @@ import ./ruler
 fn fault(across: Int, up: Int) -> Text? {
   from = Point { x: 70, y: -9 }
   to = Point { x: from.x + across, y: from.y + up }
-  setup = wire(from, to)
+  setup = Line { from, to }.wire()
   ruler.line_fault(curve.run(setup.panel, setup.network).stroke, from, to)
 }
 

@@ -2,32 +2,31 @@
 // wires the integrators that draw them.
 import ./arc { Arc, BadArc }
 import ./curve
-import ./line { max_travel }
+import ./line { BadLine, Line }
 import ./plotter { Point, Stroke }
 import ./setup { Setup, is_chain, junction }
 
-pub type Piece = line(from: Point, to: Point) | arc(Arc)
+pub type Piece = line(Line) | arc(Arc)
 
-pub type BadPiece = empty_line | long_line | bad_arc(BadArc)
+pub type BadPiece = bad_line(BadLine) | bad_arc(BadArc)
 
 pub fn BadPiece.message(self) -> Text {
   match self {
-    :empty_line => "a line can't end where it starts"
-    :long_line => "a line can go at most {max_travel.with_commas()} steps in x and in y"
+    :bad_line(reason) => reason.message()
     :bad_arc(reason) => reason.message()
   }
 }
 
 spec fn Piece.from(self) -> Point {
   match self {
-    :line(from, _) => from
+    :line(line) => line.from
     :arc(arc) => arc.from
   }
 }
 
 fn Piece.to(self) -> Point {
   match self {
-    :line(_, to) => to
+    :line(line) => line.to
     :arc(arc) => arc.to
   }
 }
@@ -37,7 +36,7 @@ pub fn Piece.wire(self) -> List<Setup> {
   claim is_chain(result, @from(), @to())
 
   match self {
-    :line(from, to) => [line.wire(from, to)]
+    :line(line) => [line.wire()]
     :arc(arc) => arc.wire()
   }
 }
@@ -69,15 +68,12 @@ pub fn Outline.new(start: Point) -> Outline { Outline { start } }
 fn Outline.end(self) -> Point { @pieces.last()?.to() else @start }
 
 pub fn Outline.add_line(edit self, to: Point) fails BadPiece {
-  spec pen = (old self).end()
-  claim succeeds
-    == (to != pen and (to.x - pen.x).abs() <= 1_000_000 and (to.y - pen.y).abs() <= 1_000_000)
+  claim succeeds == (Line { from: (old self).end(), to }.flaw() is none)
   claim if succeeds { @end() == to }
 
-  from = @end()
-  if from == to { fail :empty_line }
-  if line.step_count(from, to) > max_travel { fail :long_line }
-  @pieces.push(:line(from, to))
+  line = Line { from: @end(), to }
+  if line.flaw() is some(reason) { fail :bad_line(reason) }
+  @pieces.push(:line(line))
 }
 
 pub fn Outline.add_arc(edit self, to: Point, around: Point, is_clockwise: Bool) fails BadPiece {

@@ -4,11 +4,11 @@ import ./ruler
 
 test "a line has some length, and goes up to a million steps each way from where the last ended" {
   var outline = Outline.new(Point { x: 5, y: -5 })
-  expect outline.add_line(Point { x: 5, y: -5 }) fails :empty_line
-  expect outline.add_line(Point { x: 1_000_006, y: 0 }) fails :long_line
-  expect outline.add_line(Point { x: 0, y: -1_000_006 }) fails :long_line
+  expect outline.add_line(Point { x: 5, y: -5 }) fails :bad_line(:empty)
+  expect outline.add_line(Point { x: 1_000_006, y: 0 }) fails :bad_line(:too_long)
+  expect outline.add_line(Point { x: 0, y: -1_000_006 }) fails :bad_line(:too_long)
   expect outline.add_line(Point { x: 1_000_005, y: -1_000_005 }) succeeds
-  expect outline.add_line(Point { x: 1_000_005, y: -1_000_005 }) fails :empty_line
+  expect outline.add_line(Point { x: 1_000_005, y: -1_000_005 }) fails :bad_line(:empty)
   expect outline.add_line(Point { x: 2_000_005, y: -5 }) succeeds
   expect outline.pieces.size == 2
 }
