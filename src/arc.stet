@@ -11,6 +11,7 @@ import ./word { reversed }
 
 // How much the distances of an arc's ends from its centre may differ.
 const max_spread = 3
+const spread_squared = max_spread * max_spread
 
 pub data Arc { from: Point, to: Point, around: Point, is_clockwise: Bool }
 
@@ -33,6 +34,8 @@ fn Arc.uneven_message(self) -> Text {
   "{message}, and before rounding they differ by a little more"
 }
 
+// The message has to agree with the digits that its reader sees, so this reads them back. Rounding
+// a distance again could give other digits, and as floats, 64.40 less 61.40 is more than 3.
 fn hundredths(printed: Str) -> Int {
   printed.replace(".", "").to_int() else panic("a distance is printed with two decimals")
 }
@@ -54,10 +57,12 @@ pub fn Arc.flaw(self) -> BadArc? {
   if first == 0 or last == 0 { return :on_centre }
   if first > max_radius * max_radius { return :too_large }
 
-  // This is (√inner + max_spread)², rounded down. Floating point would misjudge some close cases.
+  // `furthest` is (√inner + max_spread)², multiplied out and rounded down. Floating point would
+  // misjudge some close cases.
   inner = Int(min(first, last))
-  furthest = inner + (4 * max_spread * max_spread * inner).isqrt() + max_spread * max_spread
-  proof furthest_is_exact(inner, max(first, last), furthest - inner - 9)
+  middle_term = (4 * spread_squared * inner).isqrt()
+  furthest = inner + middle_term + spread_squared
+  proof furthest_is_exact(inner, max(first, last), middle_term)
   if max(first, last) > furthest { :uneven(self) } else { none }
 }
 
@@ -66,9 +71,11 @@ spec fn squared_distance(a: Point, b: Point) -> Int {
 }
 
 proof fn furthest_is_exact(inner: Int, outer: Int, root: Int) {
-  require root >= 0, root * root <= 36 * inner < (root + 1) * (root + 1), 0 < inner <= outer
+  require 0 < inner <= outer
+  require root >= 0, root * root <= 4 * spread_squared * inner < (root + 1) * (root + 1)
 
-  claim circle.roots_are_within(3, inner, outer) == (outer <= inner + root + 9)
+  claim circle.roots_are_within(max_spread, inner, outer)
+    == (outer <= inner + root + spread_squared)
 }
 
 // A place as it's seen from the centre. A clockwise arc is mirrored, to make it counterclockwise.
@@ -108,8 +115,10 @@ fn Arc.wire_circle(self, turn: Turn) -> Setup {
       and result.y(sweep) == @around.y + if @is_clockwise { -turn.y(sweep) } else { turn.y(sweep) }
   }
 
+  // Reversing the y motor's source is what mirrors it.
   prove every sweep: Int {
-    equations.travel(turn.program, 0x82, sweep) == -equations.travel(turn.program, 0x02, sweep)
+    equations.travel(turn.program, y_motor + reversed, sweep)
+      == -equations.travel(turn.program, y_motor, sweep)
   } by {
     equations.reversed_travel(turn.program, y_motor, sweep)
   }
