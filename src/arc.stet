@@ -1,6 +1,6 @@
 // Wires the machine to draw an arc. A circle takes the pen round to the direction of the arc's end,
 // and then a line of a few steps makes up any difference.
-import ./circle { Turn, max_radius, square, x_motor, y_motor }
+import ./circle { Turn, max_radius, square, x_integrator, y_integrator }
 import ./curve { Panel }
 import ./equations
 import ./line { Line }
@@ -117,14 +117,14 @@ fn Arc.wire_circle(self, turn: Turn) -> Setup {
 
   // Reversing the y motor's source is what mirrors it.
   prove every sweep: Int {
-    equations.travel(turn.program, y_motor + reversed, sweep)
-      == -equations.travel(turn.program, y_motor, sweep)
+    equations.travel(turn.program, y_integrator + reversed, sweep)
+      == -equations.travel(turn.program, y_integrator, sweep)
   } by {
-    equations.reversed_travel(turn.program, y_motor, sweep)
+    equations.reversed_travel(turn.program, y_integrator, sweep)
   }
 
-  x = Motor { first: x_motor }
-  y = Motor { first: if @is_clockwise { y_motor + reversed } else { y_motor } }
+  x = Motor { first: x_integrator }
+  y = Motor { first: if @is_clockwise { y_integrator + reversed } else { y_integrator } }
   Setup.new(Panel { x, y, start: @place(turn.start), sweeps: turn.sweeps }, turn.program)
 }
 

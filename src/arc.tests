@@ -1,6 +1,6 @@
 import random
-import ./drawn
 import ./plotter { Stroke }
+import ./random_inputs
 import ./ruler
 
 const origin = Point { x: 0, y: 0 }
@@ -18,7 +18,7 @@ fn around_origin(from: (Int, Int), to: (Int, Int), is_clockwise: Bool = false) -
 fn fault(arc: Arc) -> Text? {
   var whole = Stroke { start: arc.from }
   for setup in arc.wire() {
-    pen = Point { x: arc.from.x + whole.gap().x, y: arc.from.y + whole.gap().y }
+    pen = Point { x: arc.from.x + whole.miss().x, y: arc.from.y + whole.miss().y }
     if setup.panel.start != pen { return "{arc}: the pen jumps from {pen}" }
     if i32.of(pen.x) is none or i32.of(pen.y) is none { return "{arc}: no card can start at {pen}" }
     whole.steps.extend(curve.run(setup.panel, setup.network).stroke.steps)
@@ -107,7 +107,7 @@ test "every small arc is true, wherever it is" {
 test "any arc is true, wherever it is" (seed: u32) {
   var rng = random.new(seed)
   for reach in [10, 50, 300] {
-    expect faults_anywhere(drawn.any_arc(edit rng, Point { x: 70, y: -9 }, reach)) == []
+    expect faults_anywhere(random_inputs.any_arc(edit rng, Point { x: 70, y: -9 }, reach)) == []
   }
 }
 

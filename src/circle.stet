@@ -9,19 +9,19 @@ import ./word { Instruction, Length, clock, no_source, reversed }
 pub const max_radius = 1_000_000
 
 // The integrators that drive the two motors. The first holds -y, and the second x.
-pub const x_motor = 0x01
-pub const y_motor = 0x02
+pub const x_integrator = 0x01
+pub const y_integrator = 0x02
 
 // After `sweeps`, the program has brought the pen from `start` to `stop`.
 pub data Turn { program: [Instruction; 2], sweeps: u32, start: Point, stop: Point }
 
 // Where the equations put the pen after a sweep.
 pub spec fn Turn.x(self, sweep: Int) -> Int {
-  @start.x + equations.travel(@program, x_motor, sweep)
+  @start.x + equations.travel(@program, x_integrator, sweep)
 }
 
 pub spec fn Turn.y(self, sweep: Int) -> Int {
-  @start.y + equations.travel(@program, y_motor, sweep)
+  @start.y + equations.travel(@program, y_integrator, sweep)
 }
 
 pub spec fn Turn.is_sound(self) -> Bool {
@@ -90,9 +90,10 @@ spec fn goes_round(program: [Instruction], start: Point, sweeps: Int) -> Bool {
 }
 
 spec fn is_round_at(program: [Instruction], start: Point, sweep: Int) -> Bool {
-  x = start.x + equations.travel(program, x_motor, sweep)
-  y = start.y + equations.travel(program, y_motor, sweep)
-  (right, up) = (equations.pulse(program, x_motor, sweep), equations.pulse(program, y_motor, sweep))
+  x = start.x + equations.travel(program, x_integrator, sweep)
+  y = start.y + equations.travel(program, y_integrator, sweep)
+  (right, up) =
+    (equations.pulse(program, x_integrator, sweep), equations.pulse(program, y_integrator, sweep))
   ((right == 0 and up == 0) or x * up - y * right > 0)
     and roots_are_within(2, x * x + y * y, start.x * start.x + start.y * start.y)
 }
@@ -115,12 +116,18 @@ fn length_for(start: Point) -> Length {
 fn integrators(start: Point, length: Length) -> [Instruction; 2] {
   [
     Instruction {
-      number: x_motor,
+      number: x_integrator,
       length,
       dx: clock,
-      dy: [y_motor + reversed, no_source],
+      dy: [y_integrator + reversed, no_source],
       y: -start.y,
     },
-    Instruction { number: y_motor, length, dx: clock, dy: [x_motor, no_source], y: start.x },
+    Instruction {
+      number: y_integrator,
+      length,
+      dx: clock,
+      dy: [x_integrator, no_source],
+      y: start.x,
+    },
   ]
 }

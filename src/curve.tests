@@ -1,8 +1,8 @@
 import math { tau }
 import random
 import ./deck
-import ./drawn { any_motor, any_word }
 import ./model { Outcome }
+import ./random_inputs { any_motor, any_word }
 import ./setup { Setup }
 
 const spiral_deck: Str = embed "../examples/spiral.dda"
@@ -111,7 +111,7 @@ test "the example cycloid stays near the true curve, for all of its three arches
     expect from_cycloid(pen, angle) <= 3.0
   })
 
-  expect stroke.gap().x == 3770  // 3 × 2π × 200
+  expect stroke.miss().x == 3770  // 3 × 2π × 200
 }
 
 fn from_cycloid(pen: Point, angle: F64) -> F64 {

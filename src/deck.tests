@@ -1,6 +1,6 @@
 import random
-import ./drawn { slips }
 import ./plain_reader { Card, Fault, Piece }
+import ./random_inputs { slips }
 
 const card = "curve c x=7F y=00 sweeps=1"
 
@@ -290,15 +290,15 @@ test "a deck with any one slip is read as it says, or refused at a line that's w
   expect misread.first_items(3) == []
 }
 
-test "a drawn deck is read as it was written" (seed: u32) {
+test "a random deck is read as it was written" (seed: u32) {
   var rng = random.new(seed)
-  deck = drawn.any_deck(edit rng)
+  deck = random_inputs.any_deck(edit rng)
   expect parse(deck.text).map(each => as_card(each)) == deck.cards
 }
 
 test "a card whose name was forgotten is refused, whichever setting comes first" (seed: u32) {
   var rng = random.new(seed)
-  deck = drawn.any_deck(edit rng)
+  deck = random_inputs.any_deck(edit rng)
   for each in deck.cards {
     var lines = copy deck.lines, parts = deck.lines[each.line - 1].words().list()
     _ = parts.remove(1)
@@ -309,7 +309,7 @@ test "a card whose name was forgotten is refused, whichever setting comes first"
 
 test "a deck could begin with its own start, wherever that's cut off" (seed: u32) {
   var rng = random.new(seed)
-  bytes = copy drawn.any_deck(edit rng).text.bytes
+  bytes = copy random_inputs.any_deck(edit rng).text.bytes
   for size in 0..=bytes.size { expect could_begin_with(bytes[..size]) }
 }
 
@@ -319,7 +319,7 @@ test "a drawing or other text is told from a deck by its first word" {
 
 test "a deck says the same whichever line ends it's saved with" (seed: u32) {
   var rng = random.new(seed)
-  deck = drawn.any_deck(edit rng)
+  deck = random_inputs.any_deck(edit rng)
   for line_end in ["\n", "\r\n", "\r"] {
     expect parse(deck.lines.join(line_end)).map(each => as_card(each)) == deck.cards
   }
@@ -328,9 +328,9 @@ test "a deck says the same whichever line ends it's saved with" (seed: u32) {
 test "a damaged deck is read as it says, or refused at a line that's wrong" (seed: u32) {
   var rng = random.new(seed)
   for _ in 0..10 {
-    var text = drawn.any_deck(edit rng).text
+    var text = random_inputs.any_deck(edit rng).text
     for _ in 0..4 {
-      text = drawn.damage(edit rng, text)
+      text = random_inputs.damage(edit rng, text)
       expect is_read_rightly(text)
     }
   }

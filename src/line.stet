@@ -48,7 +48,7 @@ pub fn Line.wire(self) -> Setup {
 
   (across, up) = (@to.x - @from.x, @to.y - @from.y)
   (rise, steps) = (min(across.abs(), up.abs()), @step_count())
-  (x, y) = (Motor { first: drive(across, steps) }, Motor { first: drive(up, steps) })
+  (x, y) = (Motor { first: source_for(across, steps) }, Motor { first: source_for(up, steps) })
   panel = Panel { x, y, start: @from, sweeps: u32(steps) }
   setup = if 0 < rise < steps {
     Setup.new(panel, [ratio(rise, steps)])
@@ -73,7 +73,7 @@ spec fn is_on_course(setup: Setup, to: Point, sweep: Int) -> Bool {
 }
 
 // The source for a motor that has to go `travel` in a line of so many steps.
-fn drive(travel: Int, steps: Int) -> Source {
+fn source_for(travel: Int, steps: Int) -> Source {
   if travel == 0 { return no_source }
   stream: Source = if travel.abs() == steps { clock } else { slope }
   if travel < 0 { stream + reversed } else { stream }

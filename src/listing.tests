@@ -2,9 +2,9 @@
 import random
 import server/scenarios { CommandResult, run_command, write_file }
 import ./deck
-import ./drawn
 import ./main { with_decks }
 import ./plain_reader { Card }
+import ./random_inputs
 
 test "list decodes the words, even of a deck that would overflow" with scenarios {
   with_decks(() => {
@@ -115,7 +115,7 @@ test "wire names an outline's curves for their pieces, and drops its closed" wit
 
 test "a curve that's spelled out again says what it did" (seed: u32) {
   var rng = random.new(seed)
-  written = drawn.any_deck(edit rng)
+  written = random_inputs.any_deck(edit rng)
   for i, figure in deck.parse(written.text) {
     :curve(setup) = figure.shape else continue
     reading = plain_reader.read(spell(figure.heading, setup))

@@ -135,7 +135,7 @@ fn run_figure(file: cli.FileOrDash, figure: Figure) -> Stroke {
   claim if succeeds { is_drawn(result, figure) }
 
   // A miss is measured on the stroke that was just drawn, which for an outline is the whole of it.
-  claim before report.closure(measured) {
+  claim before report.miss(measured) {
     match figure.shape {
       :curve(_) => last curve.run returned plot and measured == plot.stroke
       :outline(_) => last Outline.draw returned whole and measured == whole
@@ -148,7 +148,7 @@ fn run_figure(file: cli.FileOrDash, figure: Figure) -> Stroke {
     :outline(outline) => outline.draw()
   }
 
-  if figure.heading.is_closed { tell("{place}: {report.closure(stroke)}") }
+  if figure.heading.is_closed { tell("{place}: {report.miss(stroke)}") }
   stroke
 }
 
@@ -175,6 +175,8 @@ fn run_curve(place: Str, setup: Setup) -> Stroke {
 }
 
 fn draw(file: cli.FileOrDash, out: Path?) {
+  claim (fails :overflow) == (curve.run failed)
+
   figures = load(file)
   spare_deck(out)
 
@@ -186,12 +188,16 @@ fn draw(file: cli.FileOrDash, out: Path?) {
 }
 
 fn show(file: cli.FileOrDash) {
+  claim (fails :overflow) == (curve.run failed)
+
   sketch = preview.render(run_deck(file, load(file)))
   io.with_stdout(add => add(sketch))
 }
 
 // Prints each of a deck's curves, with those that its outlines become.
 fn print_curves(file: cli.FileOrDash, text: fn(Heading, Setup) -> Text) {
+  claim curve.run never called
+
   figures = load(file)
   io.with_stdout(add => {
     for figure in figures {
@@ -202,7 +208,7 @@ fn print_curves(file: cli.FileOrDash, text: fn(Heading, Setup) -> Text) {
 
 fn main() -> u8 {
   // Whatever stops a command before its deck has been accepted is bad input.
-  claim cli.read failed or deck.parse returned _ or result == 2
+  claim cli.read failed or load returned _ or result == 2
 
   // It exits with 1 just after an overflow, and with 0 only if its output was written.
   claim cli.read failed or (result == 1) == (curve.run failed)

@@ -7,7 +7,7 @@ import server/scenarios {
   CommandResult, main_host, read_file, read_file_bytes, run_command, write_file,
 }
 import system { FakeDisk }
-import ./drawn
+import ./random_inputs
 
 const slope = "curve slope x=7F y=01 at=5,5 sweeps=4\n01 02 7F 00 00 000002\n"
 pub const runaway = "curve runaway x=7F y=1C sweeps=99\n1C 04 7F 7F 00 00000D\n"
@@ -180,9 +180,9 @@ test "-o spares just the files that list accepts, and replaces any other" (seed:
     with scenarios {
   var rng = random.new(seed), files = List<List<u8>>()
   for _ in 0..4 {
-    text = drawn.any_deck(edit rng).text
+    text = random_inputs.any_deck(edit rng).text
     files.push(copy text.bytes)
-    files.push(copy drawn.damage(edit rng, text).bytes)
+    files.push(copy random_inputs.damage(edit rng, text).bytes)
     files.push(copy text.bytes[..rng.below(text.size)])
 
     // The first card may come late, and after bytes that aren't UTF-8.

@@ -1,5 +1,5 @@
 import random
-import ./drawn
+import ./random_inputs
 import ./ruler
 
 test "a line has some length, and goes up to a million steps each way from where the last ended" {
@@ -17,7 +17,7 @@ test "each piece carries the stroke on truly, however many came before" (seed: u
   var rng = random.new(seed), pen = Point { x: 70, y: -9 }, outline = Outline.new(pen)
   for _ in 0..10 {
     earlier = outline.draw().steps
-    arc = drawn.any_arc(edit rng, pen, 30)
+    arc = random_inputs.any_arc(edit rng, pen, 30)
     is_line = arc.to != pen and rng.below(2) == 0
     if is_line {
       outline.add_line(arc.to)

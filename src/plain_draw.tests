@@ -3,11 +3,11 @@
 import random
 import server/scenarios { CommandResult, run_command }
 import ./arc { Arc }
-import ./drawn
 import ./main { with_decks }
 import ./model { Usage, byte }
 import ./plain_reader { Card }
 import ./plotter { Point, Step, Stroke }
+import ./random_inputs
 import ./ruler
 import ./svg
 
@@ -116,7 +116,7 @@ fn plain_draw(cards: [Card], take printed: List<Card>) -> CommandResult {
 test "any deck gets the plain machine's drawing, warnings, miss and overflow" (seed: u32)
     with scenarios {
   var rng = random.new(seed)
-  decks = List.filled_by(5, _ => drawn.any_deck(edit rng))
+  decks = List.filled_by(5, _ => random_inputs.any_deck(edit rng))
   with_decks(
     () => for each in decks {
       wired = run_command("wire -", input: each.text)

@@ -97,7 +97,7 @@ fn piece_of(parts: [Text]) -> Piece? {
   }
 }
 
-// Floating point will do for the decks that are drawn here. arc.tests has the closest cases.
+// Floating point will do for the tests' random decks. arc.tests has the closest cases.
 fn is_possible(from: (Int, Int), piece: Piece) -> Bool {
   (x, y) = piece.around
     else return piece.to != from

@@ -59,7 +59,7 @@ pub spec fn Stroke.ends_at(self, end: Point) -> Bool {
 }
 
 // How far the pen's last place is from its first, which is (0, 0) if the stroke closes.
-pub fn Stroke.gap(self) -> Point {
+pub fn Stroke.miss(self) -> Point {
   claim result.x == @travel_x() and result.y == @travel_y()
 
   Point { x: @steps.sum(step => Int(step.x)), y: @steps.sum(step => Int(step.y)) }

@@ -1,5 +1,5 @@
 import random
-import ./drawn
+import ./random_inputs
 
 // Every place that the pen visits, each worked out afresh from where it went down.
 fn places(strokes: [Stroke]) -> List<Point> {
@@ -11,7 +11,7 @@ fn places(strokes: [Stroke]) -> List<Point> {
 
 test "the pen visits every place in order, and the bounds just hold them all" (seed: u32) {
   var rng = random.new(seed), visited = List<Point>()
-  strokes = drawn.any_strokes(edit rng)
+  strokes = random_inputs.any_strokes(edit rng)
   for stroke in strokes { stroke.each_point(pen => visited.push(pen)) }
   expect visited == places(strokes)
 

@@ -1,6 +1,6 @@
 import random
-import ./drawn
 import ./plotter { Point, Step }
+import ./random_inputs
 
 fn line(x: Int, y: Int, step: Step, count: Size) -> Stroke {
   Stroke { start: Point { x, y }, steps: List.filled(count, step) }
@@ -42,7 +42,7 @@ fn dots_of(sketch: Str) -> Set<(Int, Int)> {
 
 test "a sketch has a dot wherever the pen went and nowhere else, as large as will fit" (seed: u32) {
   var rng = random.new(seed), expected = Set<(Int, Int)>(), scale = 1
-  strokes = drawn.any_strokes(edit rng)
+  strokes = random_inputs.any_strokes(edit rng)
   ink = plotter.bounds(strokes)
   while (ink.high.x - ink.low.x) / scale >= 156 or (ink.high.y - ink.low.y) / scale >= 144 {
     scale += 1

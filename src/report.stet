@@ -22,7 +22,7 @@ pub fn warning(integrator: Integrator, kind: Warning) -> Text {
   "warning: integrator {label(integrator.instruction.number)} {problem}: {usage}"
 }
 
-pub fn closure(stroke: Stroke) -> Text {
+pub fn miss(stroke: Stroke) -> Text {
   spec x = stroke.travel_x()
   spec y = stroke.travel_y()
   claim result.starts_with("closes exactly") == (x == 0 and y == 0)
@@ -30,12 +30,12 @@ pub fn closure(stroke: Stroke) -> Text {
     result.contains("(x ".bytes + with_sign(x) + ", y ".bytes + with_sign(y) + ")".bytes)
   }
 
-  gap = stroke.gap()
+  off = stroke.miss()
   length = stroke.steps.size.with_noun("pen step", "pen steps")
-  if gap.x == 0 and gap.y == 0 { return "closes exactly, after {length}" }
+  if off.x == 0 and off.y == 0 { return "closes exactly, after {length}" }
 
-  distance = F64(gap.x).hypot(F64(gap.y))
-  "misses closing by {distance.to_fixed(2)} steps (x {signed(gap.x)}, y {signed(gap.y)}), after {length}"
+  distance = F64(off.x).hypot(F64(off.y))
+  "misses closing by {distance.to_fixed(2)} steps (x {signed(off.x)}, y {signed(off.y)}), after {length}"
 }
 
 spec fn with_sign(n: Int) -> [u8] {

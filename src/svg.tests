@@ -1,5 +1,5 @@
 import random
-import ./drawn
+import ./random_inputs
 
 fn written(strokes: [Stroke]) -> Text {
   var file = List<u8>()
@@ -61,8 +61,8 @@ fn joined(file: Str) -> Stroke {
   paths = file.split_text("<path").list()[1..].map(path => traced("<path{path}"))
   var whole = Stroke { start: paths[0].start }
   for path in paths {
-    gap = whole.gap()
-    expect path.start == Point { x: whole.start.x + gap.x, y: whole.start.y + gap.y }
+    miss = whole.miss()
+    expect path.start == Point { x: whole.start.x + miss.x, y: whole.start.y + miss.y }
     whole.steps.extend(path.steps)
   }
 
@@ -98,7 +98,7 @@ test "a large file has wide gaps between elements, whether its strokes are long 
 
 test "several strokes are all read back, in order, on a sheet that holds them" (seed: u32) {
   var rng = random.new(seed)
-  strokes = drawn.any_strokes(edit rng)
+  strokes = random_inputs.any_strokes(edit rng)
   file = written(strokes)
   expect file.split_text("<path").list()[1..].map(path => traced("<path{path}")) == strokes
 

@@ -160,18 +160,18 @@ spec fn is_after(program: [Instruction], start: Point, sweep: Int, pen: Point, s
   half = equations.worth(across) / 2
   equations.added(program, across, sweep) == excess(half, start.x, sum.x)
     and equations.added(program, up, sweep) == excess(half, start.y, sum.y)
-    and equations.travel(program, x_motor, sweep) == pen.x - start.x
-    and equations.travel(program, y_motor, sweep) == pen.y - start.y
+    and equations.travel(program, x_integrator, sweep) == pen.x - start.x
+    and equations.travel(program, y_integrator, sweep) == pen.y - start.y
     and equations.y(program, across, sweep + 1) == -pen.y
     and equations.y(program, up, sweep + 1) == pen.x
 }
 
 spec fn is_circle(program: [Instruction], half: Int) -> Bool {
   [across, up] = program else return false
-  across.number == x_motor
-    and across.dy[0] == y_motor + reversed
-    and up.number == y_motor
-    and up.dy[0] == x_motor
+  across.number == x_integrator
+    and across.dy[0] == y_integrator + reversed
+    and up.number == y_integrator
+    and up.dy[0] == x_integrator
     and every unit in program {
       equations.worth(unit) == 2 * half and unit.dx == clock and unit.dy[1] == no_source
     }
@@ -211,9 +211,9 @@ proof fn sweep_follows_equations(
   pulses_are_rounded(program, program[1], done, half, start.y, pen.y, before.y)
   pulses_are_rounded(program, program[0], done + 1, half, start.x, next.x, sum.x)
   pulses_are_rounded(program, program[1], done + 1, half, start.y, next.y, sum.y)
-  prove equations.pulse(program, x_motor, done + 1) == next.x - pen.x
-  prove equations.pulse(program, y_motor, done + 1) == next.y - pen.y
-  prove equations.pulse(program, y_motor + reversed, done + 1) == pen.y - next.y
+  prove equations.pulse(program, x_integrator, done + 1) == next.x - pen.x
+  prove equations.pulse(program, y_integrator, done + 1) == next.y - pen.y
+  prove equations.pulse(program, y_integrator + reversed, done + 1) == pen.y - next.y
 }
 
 proof fn sweep_keeps_budget(

@@ -53,7 +53,7 @@ proof fn motor_keeps_pace(program: [Instruction], travel: Int, steps: Int) {
     program.size == 1 and holds_ratio(program[0], travel.abs(), steps)
   }
 
-  spec source = drive(travel, steps)
+  spec source = source_for(travel, steps)
   claim equations.travel(program, source, steps) == travel
   claim every sweep in 0..steps + 1 {
     is_in_step(equations.travel(program, source, sweep), travel, steps, sweep)

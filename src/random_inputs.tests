@@ -1,4 +1,4 @@
-// Draws words, arcs, decks and strokes at random, for tests to share.
+// Makes up words, arcs, decks and strokes at random, for tests to share.
 import math { tau }
 import random
 import ./arc { Arc }
