@@ -28,9 +28,9 @@ fn streams(sources: [Source]) -> Text {
 }
 
 fn stream(source: Source) -> Text? {
-  sign = if source >= word.reversed { "-" } else { "+" }
+  sign = if word.is_reversed(source) { "-" } else { "+" }
   if word.emitter(source) is some(number) { return "{sign}{label(number)}" }
-  if (source & ~word.reversed) == word.clock { "{sign}clock" } else { none }
+  if word.without_sign(source) == word.clock { "{sign}clock" } else { none }
 }
 
 // Writes a curve's card and its words, as `deck.parse` would read them back.

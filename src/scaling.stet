@@ -1,6 +1,6 @@
 // Judges how well an integrator's register suited the values that it held in a run.
 import ./integrator { Integrator }
-import ./word { no_source, reversed }
+import ./word { no_source, without_sign }
 
 // A Y that comes closer to overflowing than this fraction of its register is cramped.
 const headroom_divisor = 32
@@ -31,7 +31,7 @@ pub fn judge(integrator: Integrator) -> Warning? {
   if not integrator.has_pulsed { return :silent }
 
   // A Y with no dy is a constant ratio, which was chosen exactly and can't overflow.
-  if integrator.instruction.dy.all(source => (source & ~reversed) == no_source) { return none }
+  if integrator.instruction.dy.all(source => without_sign(source) == no_source) { return none }
 
   headroom = integrator.capacity - integrator.peak
   if headroom * headroom_divisor <= integrator.capacity { return :cramped }

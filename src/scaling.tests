@@ -1,4 +1,4 @@
-import ./word { Instruction, Source }
+import ./word { Instruction, Source, reversed }
 
 // Judges a 10-bit integrator whose Y starts at `y`, moves by `swing` and comes back.
 fn judged(y: Int, swing: Int, dy: Source) -> Warning? {

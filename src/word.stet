@@ -79,8 +79,13 @@ spec fn field(word: u64, lowest: Int, width: Int) -> Int {
   Int(word) / (1 << lowest) % (1 << width)
 }
 
+pub fn is_reversed(source: Source) -> Bool { source >= reversed }
+
+// Returns `no_source`, `clock` or an integrator's number, whether or not the source is reversed.
+pub fn without_sign(source: Source) -> Source { source & ~reversed }
+
 // Returns the integrator whose pulses a source carries, or none for the clock and for no source.
-pub fn emitter(source: Source) -> Number? { Number.of(source & ~reversed) }
+pub fn emitter(source: Source) -> Number? { Number.of(without_sign(source)) }
 
 // Numbers and sources are always shown as the deck spells them, in hexadecimal.
 pub fn label(byte: u8) -> Text { Int(byte).hex(2).upper_ascii() }

@@ -21,6 +21,12 @@ test "a field that's out of range is refused" {
   expect decode(0x01_0a_00_00_00_800400) fails :y_too_large
 }
 
+test "a source is a sign and a stream" {
+  stream = each(no_source, 0x01, 0x7e, clock)
+  expect not is_reversed(stream) and without_sign(stream) == stream
+  expect is_reversed(stream + 0x80) and without_sign(stream + 0x80) == stream
+}
+
 test emitter {
   0x00 => none
   0x80 => none
