@@ -109,8 +109,9 @@ fn Line.is_card(self) -> Bool { @keyword() is some(:curve | :outline) }
 fn Line.is_piece(self) -> Bool { @keyword() is some(:line | :arc) }
 fn Line.mistake(self, take problem: Problem) -> Mistake { Mistake { line: @number, problem } }
 
-// `lines` doesn't split at a bare CR, so a comment would hide the lines after one.
-fn with_line_feeds(text: Str) -> Text { text.replace("\r\n", "\n").replace("\r", "\n") }
+// Bytes that aren't UTF-8 become U+FFFD, which only a comment may hold. Every line end becomes LF,
+// since `lines` doesn't split at a bare CR, and a comment would hide the lines after one.
+fn as_text(bytes: [u8]) -> Text { bytes.utf8_lossy().replace("\r\n", "\n").replace("\r", "\n") }
 
 fn split_lines(text: Str) -> List<Line> {
   var lines = List<Line>()
@@ -124,20 +125,22 @@ fn split_lines(text: Str) -> List<Line> {
 
 // Returns false only if no deck begins with these bytes, which may stop in the middle of a word.
 pub fn could_begin_with(start: [u8]) -> Bool {
-  fed = with_line_feeds(start.trim_partial_char().utf8_lossy())
-  first_word = split_lines(fed).first()?.parts.first() else return true
+  text = as_text(start.trim_partial_char())
+  first_word = split_lines(text).first()?.parts.first() else return true
   [Keyword.curve, Keyword.outline].any(card => card.name.starts_with(first_word))
 }
 
-pub fn parse(text: Str) -> List<Figure> fails Mistake {
+// This takes a file's bytes as they are, so that the deck that's drawn and the one that -o spares
+// can't be read in two ways.
+pub fn parse(bytes: [u8]) -> List<Figure> fails Mistake {
   claim if succeeds {
     result.size > 0 and every each in result {
       if each.shape is :curve(setup) { setup.network.is_fresh() }
     }
   }
 
-  fed = with_line_feeds(text)
-  lines = split_lines(fed)
+  text = as_text(bytes)
+  lines = split_lines(text)
   first = lines.first() else fail Mistake { line: 1, problem: :no_curves }
   if not first.is_card() {
     _ = parse_instruction(first)  // If it isn't a word either, that's the better complaint.

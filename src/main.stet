@@ -77,7 +77,7 @@ fn load(file: cli.FileOrDash) -> List<Figure> {
   claim if fails { fails :bad_input }
 
   bytes = io.reader_or_stdin(file.path()).read_all() catch e { stop(:bad_input, "dda: {e}") }
-  deck.parse(bytes.utf8_lossy()) catch e {
+  deck.parse(bytes) catch e {
     stop(:bad_input, "{file.text()}:{e.line}: {e.problem.message()}")
   }
 }
@@ -96,8 +96,8 @@ fn holds_deck(path: Path) -> Bool {
   _ = reader.fill(glance_bytes)
   if not deck.could_begin_with(reader.buffered()) { return false }
 
-  text = reader.read_all().utf8_lossy()
-  _ = deck.parse(text) catch _ { return false }
+  bytes = reader.read_all()
+  _ = deck.parse(bytes) catch _ { return false }
   true
 }
 
