@@ -18,7 +18,7 @@ fn around_origin(from: (Int, Int), to: (Int, Int), is_clockwise: Bool = false) -
 fn fault(arc: Arc) -> Text? {
   var whole = Stroke { start: arc.from }
   for setup in arc.wire() {
-    pen = Point { x: arc.from.x + whole.miss().x, y: arc.from.y + whole.miss().y }
+    pen = ruler.end_of(whole)
     if setup.panel.start != pen { return "{arc}: the pen jumps from {pen}" }
     if i32.of(pen.x) is none or i32.of(pen.y) is none { return "{arc}: no card can start at {pen}" }
     whole.steps.extend(curve.run(setup.panel, setup.network).stroke.steps)

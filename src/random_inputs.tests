@@ -127,17 +127,17 @@ fn spell_piece(edit rng: random.Rng, piece: Piece) -> Text {
 }
 
 fn spell_card(edit rng: random.Rng, card: Card) -> Text {
-  var settings: List<Text> = [
-    "x={spell_motor(edit rng, card.x)}",
-    "y={spell_motor(edit rng, card.y)}",
-    "sweeps={card.sweeps.zero_pad(rng.below(4))}",
-  ]
-  if not card.pieces.is_empty() { settings.clear() }
+  var settings = List<Text>()
   if card.at != (0, 0) or rng.below(2) == 0 { settings.push("at={card.at.0},{card.at.1}") }
   if card.is_closed { settings.push("closed") }
+  if not card.pieces.is_empty() {
+    return spell_settings(edit rng, "outline {card.name}", settings)
+  }
 
-  keyword = if card.pieces.is_empty() { "curve" } else { "outline" }
-  spell_settings(edit rng, "{keyword} {card.name}", settings)
+  settings.push("x={spell_motor(edit rng, card.x)}")
+  settings.push("y={spell_motor(edit rng, card.y)}")
+  settings.push("sweeps={card.sweeps.zero_pad(rng.below(4))}")
+  spell_settings(edit rng, "curve {card.name}", settings)
 }
 
 fn spell_motor(edit rng: random.Rng, sources: [Int]) -> Text {

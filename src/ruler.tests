@@ -10,6 +10,12 @@ fn points(stroke: Stroke) -> List<Point> {
   visited
 }
 
+// Where the pen was lifted.
+pub fn end_of(stroke: Stroke) -> Point {
+  miss = stroke.miss()
+  Point { x: stroke.start.x + miss.x, y: stroke.start.y + miss.y }
+}
+
 data Vector { x: F64, y: F64 }
 
 fn vector(from: Point, to: Point) -> Vector {

@@ -1,5 +1,6 @@
 import random
 import ./random_inputs
+import ./ruler
 
 fn written(strokes: [Stroke]) -> Text {
   var file = List<u8>()
@@ -61,8 +62,7 @@ fn joined(file: Str) -> Stroke {
   paths = file.split_text("<path").list()[1..].map(path => traced("<path{path}"))
   var whole = Stroke { start: paths[0].start }
   for path in paths {
-    miss = whole.miss()
-    expect path.start == Point { x: whole.start.x + miss.x, y: whole.start.y + miss.y }
+    expect path.start == ruler.end_of(whole)
     whole.steps.extend(path.steps)
   }
 
