@@ -1,24 +1,55 @@
 # dda
 
-An emulator for a digital differential analyzer: a drafting computer that draws arcs and spirals without ever multiplying. It decodes a deck of instruction words, runs the integrators that they describe, and turns their pulses into pen steps. It warns of poor scaling, and measures how far closed curves miss closing. A deck can also give an outline's lines and arcs by their dimensions, and the program then wires the integrators.
+dda emulates a drafting computer that draws lines, arcs and spirals without ever multiplying. That computer is a digital differential analyzer, whose *integrators* add up numbers and send each other a pulse when a sum carries. Two streams of those pulses move a plotter's pen, in steps of 0.1 mm.
 
-## Running it
-Build it with `stet build -o tmp/dda`. Then:
+You describe a drawing in a text file, which is called a *deck*, and dda writes it as an SVG. A deck can give a shape by its dimensions, or wire the integrators by hand. dda warns you if their registers are poorly scaled, and measures how far a shape misses closing.
 
-    tmp/dda draw examples/link.dda -o tmp/link.svg   # the drawing, at full size
-    tmp/dda show examples/rosette.dda                # a sketch of it in the terminal
-    tmp/dda list examples/spiral.dda                 # what the words mean
-    tmp/dda wire examples/plate.dda                  # an outline, as curves and words
-    tmp/dda draw examples/runaway.dda                # an overflow
+## A first drawing
+Build the program with `stet build -o tmp/dda`. This deck is a tab with one round end:
 
-A deck named `-` is read from standard input, and without `-o` the SVG goes to standard output. Warnings and measurements go to standard error:
+    $ cat examples/tab.dda
+    outline tab closed
+    line to=40,0
+    arc to=40,24 around=40,12 ccw
+    line to=0,24
+    line to=0,0
 
-    $ tmp/dda draw examples/circle.dda > tmp/circle.svg
-    examples/circle.dda:3: rim: misses closing by 2.00 steps (x +2, y 0), after 5,183 pen steps
+`draw` writes it as an SVG, at full size. Since the deck says `closed`, it also reports the *miss*, which is how far the pen ended from where it began:
 
-`-o` never replaces an ordinary file that `dda list` would accept as a deck, whatever it's called, also through a link. That includes a deck that would overflow. **A deck with a mistake in it isn't protected,** and is replaced like any other file. Nor is one that you lack permission to read, or that the shell's `>` empties.
+    $ tmp/dda draw examples/tab.dda -o tmp/tab.svg
+    examples/tab.dda:1: tab: closes exactly, after 151 pen steps
 
-It exits with 0 if it drew, even with warnings, 1 after an overflow, 2 for a bad deck or command line or if the drawing would replace a deck, and 3 if the output couldn't be written. Running out of memory is 102, and a closed pipe, as with `| head`, is 141.
+Open tmp/tab.svg in a browser, or have `show` sketch the drawing in the terminal:
+
+    $ tmp/dda show examples/tab.dda
+    examples/tab.dda:1: tab: closes exactly, after 151 pen steps
+    ⡏⠉⠉⠉⠉⠉⠉⠉⠉⠉⠉⠉⠉⠉⠉⠉⠉⠉⠉⠉⠉⠉⠓⢦⣀
+    ⡇                       ⠘⢦
+    ⡇                        ⠈⡇
+    ⡇                         ⡇
+    ⡇                       ⢀⡼⠁
+    ⡇                     ⣀⡴⠚
+    ⠉⠉⠉⠉⠉⠉⠉⠉⠉⠉⠉⠉⠉⠉⠉⠉⠉⠉⠉⠉⠉⠉
+
+There are more decks in examples/. Try plate.dda for a larger outline, spiral.dda and rosette.dda for curves that are wired by hand, and runaway.dda for one that overflows.
+
+## Outlines
+A deck is one or more outlines and curves, in any mixture, and `#` begins a comment. Each of them starts with a line that's called its *card*, and is drawn as one stroke.
+
+An outline is the easiest way to draw, since the program wires the integrators for you. It's a card and then its *pieces*, which are lines and arcs. This is a plate with round ends:
+
+    outline plate at=-400,400 closed
+    line to=400,400
+    arc to=400,-400 around=400,0 cw
+    line to=-400,-400
+    arc to=-400,400 around=-400,0 cw
+
+The card has a name, and `at` says where the pen goes down, which is 0,0 by default. `closed` asks for the miss to be measured, so it can't be a card's name. It adds no closing line.
+
+The first piece starts at `at`, and each of the others starts where the last one ended. `to` and the centre, `around`, are places on the paper, counted in steps. Settings come in any order. Every piece ends exactly on its `to`.
+
+- **A line** has some length, and goes up to 1,000,000 steps in x and in y. The pen stays within 1 step of it. Level, upright and 45° lines are exactly straight.
+- **An arc** goes `cw` or `ccw`, with y upward. If its end is in the same direction from the centre as its start, it's a full turn. It starts within 1,000,000 steps of the centre, and neither end is on it. The ends' distances from the centre may differ by up to 3 steps, and the pen stays within 2 steps of the band between them.
 
 ## The machine
 An integrator has two registers, Y and R, of a length n. Y holds up to ±(2ⁿ − 1). R holds 0 to 2ⁿ − 1, and starts half full. In each *sweep*, every integrator:
@@ -29,14 +60,14 @@ An integrator has two registers, Y and R, of a length n. Y holds up to ±(2ⁿ �
 
 So its pulses are Y/2ⁿ times dx. Other integrators hear them on the next sweep. At the end of each sweep, the pen moves 0.1 mm for each pulse of its x and y motors' sources, with y upward. A motor has one source or two. A +1 and a −1 in the same sweep cancel, and that motor stands still. Two like pulses are two steps, so none is lost.
 
-## Decks
-A deck is one or more curves and outlines, in any mixture. A curve is a card and then its words, in any order. `#` begins a comment. This is a circle of radius 800:
+## Curves
+A curve wires the machine by hand. It's a card and then one instruction word for each of its integrators, in any order. This is a circle of radius 800:
 
     curve rim x=01 y=02 at=800,0 sweeps=6434 closed
     01 0A 7F 82 00 000000
     02 0A 7F 01 00 000320
 
-The card has the curve's name, the sources of the pen's two motors, where the pen goes down (0,0 by default) and how many sweeps to run, in decimal. `closed` asks for the miss to be measured, so it can't be a card's name. Each curve has its own integrators.
+The card has the curve's name, the sources of the pen's two motors, and how many sweeps to run, in decimal. `at` and `closed` are as for an outline. Each curve has its own integrators.
 
 A word is 64 bits in hexadecimal, `NN LL XX AA BB YYYYYY`, and the spaces are optional.
 
@@ -59,20 +90,36 @@ Either motor, or both, may follow two sources, joined by `+` with no spaces. The
 
 `dda list` shows that as `pen x +03 -01, y -02`, and `dda wire` prints both sources in the card's order, even if one is none. examples/cycloid.dda has three arches.
 
-## Outlines
-An outline is a card and then its pieces, and is drawn as one stroke. This is a plate with round ends:
+## Scaling
+After a curve has run, dda warns of each integrator whose register didn't suit its values.
 
-    outline plate at=-400,400 closed
-    line to=400,400
-    arc to=400,-400 around=400,0 cw
-    line to=-400,-400
-    arc to=-400,400 around=-400,0 cw
+| Warning | When | What to try |
+|-|-|-|
+| nearly overflowed | Y's peak was at least 31/32 of 2ⁿ | A longer register, or a smaller curve |
+| never used its top bits | Y left its top three or more bits unused | A shorter register, which takes fewer sweeps, or a larger curve |
+| never emitted a pulse | All that it integrated stayed in R | A shorter register, or a look at its dx |
 
-The card has a name, and `at` and `closed` are as for a curve, so no closing line is added. The first piece starts at `at`, and each other where the last ended. `to` and the centre, `around`, are places on the paper. Settings come in any order. Every piece ends exactly on its `to`.
+A Y with no dy source is a constant ratio, and gets only the last. A little spare length is worth having: because pulses arrive a sweep late, a circle's radius r grows by about πr/2ⁿ steps in each turn.
 
-- **A line** has some length, and goes up to 1,000,000 steps in x and in y. The pen stays within 1 step of it. Level, upright and 45° lines are exactly straight.
-- **An arc** goes `cw` or `ccw`, with y upward. If its end is in the same direction from the centre as its start, it's a full turn. It starts within 1,000,000 steps of the centre, and neither end is on it. The ends' distances from the centre may differ by up to 3 steps, and the pen stays within 2 steps of the band between them.
+## Commands
+| Command | What it does |
+|-|-|
+| `dda draw DECK -o FILE` | It runs the deck and writes the drawing as an SVG. Without `-o`, that goes to standard output. |
+| `dda show DECK` | It runs the deck and sketches the drawing in the terminal. |
+| `dda list DECK` | It says what the deck's words mean. |
+| `dda wire DECK` | It prints the deck with its outlines turned into curves and words. |
 
+A deck named `-` is read from standard input. Warnings and measurements go to standard error:
+
+    $ tmp/dda draw examples/circle.dda > tmp/circle.svg
+    examples/circle.dda:3: rim: misses closing by 2.00 steps (x +2, y 0), after 5,183 pen steps
+
+dda exits with 0 if it did its job, even with warnings, and with 1 after an overflow. It exits with 2 for a bad deck or command line, or if the drawing would replace a deck, and with 3 if the output couldn't be written. Running out of memory is 102, and a closed pipe, as with `| head`, is 141.
+
+### What `-o` won't replace
+`-o` never replaces an ordinary file that `dda list` would accept as a deck, whatever it's called, even through a link. That includes a deck that would overflow. **A deck with a mistake in it isn't protected,** and is replaced like any other file. Nor is one that you lack permission to read, or that the shell's `>` empties.
+
+### What `wire` prints, and what it drops
 `dda wire` prints a deck of only curves and words that takes the pen along the same path, to study or adjust by hand, and `dda list` describes that deck. Neither runs a hand-wired curve. Each piece becomes one or more curves, which are named for the outline and the piece's number:
 
     $ tmp/dda wire examples/plate.dda | head -n 4
@@ -83,23 +130,14 @@ The card has a name, and `at` and `closed` are as for a curve, so no closing lin
 
 An outline's `closed` is dropped, so drawing the printed deck doesn't measure that outline's miss. Each printed curve has its own `at`, and doesn't follow on from the one before. If you adjust one by hand, you must check that they still meet.
 
-A line is the clock, with one integrator for any other slope than those three. An arc is a circle of two integrators, and then a line of a few steps if the circle doesn't land on `to`.
+A line is the clock, with one integrator unless it's level, upright or at 45°. An arc is a circle of two integrators, and then a line of a few steps if the circle doesn't land on `to`.
 
 Pieces get no scaling warnings. A printed deck's circles do get "never used its top bits", since their registers are long on purpose, to keep them round.
 
-## Scaling
-| Warning | When | What to try |
-|-|-|-|
-| nearly overflowed | Y's peak was at least 31/32 of 2ⁿ | A longer register, or a smaller curve |
-| never used its top bits | Y left its top three or more bits unused | A shorter register, which takes fewer sweeps, or a larger curve |
-| never emitted a pulse | All that it integrated stayed in R | A shorter register, or a look at its dx |
-
-A Y with no dy source is a constant ratio, and gets only the last. A little spare length is worth having: because pulses arrive a sweep late, a circle's radius r grows by about πr/2ⁿ steps in each turn.
-
 ## What's proved
-The proofs begin once a deck's text has been read into words, settings and dimensions. They compare a run with src/equations.stet, which restates "The machine" as equations. They leave out the SVG, the sketch and most of the messages' wording.
+A proof covers every input, where a test tries only some. The proofs here begin once a deck's text has been read into words, settings and dimensions. They compare a run with src/equations.stet, which restates "The machine" as equations. They leave out the SVG, the sketch and most of the messages' wording.
 
-For every curve that a deck can hold, and any number of sweeps:
+These hold for every curve that a deck can hold, and any number of sweeps:
 
 - **The run.** It makes just the card's number of sweeps, from fresh registers and with no integrator's pulse waiting. Each pulse takes effect on the next sweep.
 - **The accounts.** Each integrator's pulses and remainder account exactly for everything that was added to it.
@@ -114,7 +152,7 @@ For every curve that a deck can hold, and any number of sweeps:
 - **Exit codes.** Given a valid command line, it exits with 2 if the deck is refused or can't be read. It exits with 1 exactly when a curve overflowed, and with 0 only if its output was written.
 - **No crashes.** Decoding a word, connecting a curve's integrators and running them can't panic, and a run always ends. It can still run out of memory (see "Speed and size").
 
-For outlines, provided that wiring each piece finishes without a panic:
+These hold for outlines, provided that wiring each piece finishes without a panic:
 
 - **Dimensions.** A line or an arc is accepted exactly when its dimensions are within the limits of "Outlines".
 - **The ends.** Each piece starts where the last ended, its curves join end to end, and the pen ends exactly on its `to`. None of those curves overflows.
@@ -124,17 +162,21 @@ For outlines, provided that wiring each piece finishes without a panic:
 The last two are proved of those curves alone. Of the outline that's drawn from them, only the ends are proved, and its shape between them is tested.
 
 ## What's only tested
-- **Reading a deck's text,** including that each curve or outline gets all of its own words, pieces and settings, which line is blamed, and that the pen's sources exist. It's compared with a plain reader on random decks, on damaged ones, and on a sample with each of its characters dropped or mistyped. Each has to be read as it says, or refused for a mistake that's really on that line.
+The rest is checked on many inputs, but not proved.
+
+- **Reading a deck's text.** The reader is compared with a plain one on random decks, on damaged ones, and on a sample with each of its characters dropped or mistyped. Each has to be read as it says, or refused for a mistake that's really on that line. That covers which words, pieces and settings each curve or outline gets, and that the pen's sources exist.
 - **The messages.** On random decks, all that `draw` prints is compared with a plain machine that shares only the SVG writer with the program, and nothing with the equations. That covers the wording, the miss's distance, that each warning is chosen from the finished run, and that every warning and miss is printed.
 - **Escaping.** Each control character is tried in a deck and in its file's name, for each kind of message about a deck, and for a missing file.
-- **An outline's shape:** that each piece is wired with the dimensions and the direction that it was given, and that the stroke has just those curves' steps, in order. Every piece of random outlines is measured against its true line or arc. That wiring a piece always finishes, without a panic, is only tested too.
-- **The rest of an arc's accuracy:** that the circle starts at the right distance and goes the right part of the way round, and that the short lines at its ends stay within 2 steps of the true arc. Every point is measured by trigonometry, on all the smallest arcs and on random ones, and again in each corner of the 32-bit range.
+- **An outline's shape.** Every piece of random outlines is measured against its true line or arc. That checks that each piece is wired with the dimensions and the direction that it was given, and that the stroke has just those curves' steps, in order. That wiring a piece always finishes, without a panic, is only tested too.
+- **The rest of an arc's accuracy.** Every point is measured by trigonometry, on all the smallest arcs and on random ones, and again in each corner of the 32-bit range. That checks that the circle starts at the right distance and goes the right part of the way round, and that the short lines at its ends stay within 2 steps of the true arc.
 - **What `wire` prints.** On random decks, it's read by the plain reader and run on the plain machine. That has to draw every piece truly, and give the drawing that `draw` does. A script compares the two drawings for the largest pieces.
-- **The SVG and the sketch,** which are read back and compared with the pen's path. A large SVG is checked against the limits of libxml2, which many viewers use.
-- **That `-o` spares every deck, and no other file.** On random decks, whole and damaged, it has to spare just those that `list` accepts. Scripts try links, pipes and a deck that's saved during the run.
-- **The listing,** on two decks that were worked by hand. On random decks, it has to equal the listing of what `wire` prints.
+- **The SVG and the sketch.** Both are read back and compared with the pen's path. A large SVG is checked against the limits of libxml2, which many viewers use.
+- **Which files `-o` spares.** On random decks, whole and damaged, it has to spare just those that `list` accepts. Scripts try links, pipes and a deck that's saved during the run.
+- **The listing.** It's checked on two decks that were worked by hand. On random decks, it has to equal the listing of what `wire` prints.
 
 Sums of pen positions, for the miss and the outputs, are checked for overflow at run time.
+
+`stet prove` checks the proofs, and `stet test --scripts` runs the tests.
 
 ## Speed and size
 A sweep takes about 3 ns for each integrator, and the longest example runs in 0.02 s. A drawing is held in memory until it's finished, at two bytes for each pen step. The longest run that a card allows takes 35 s with two integrators, and 8 GB if the pen moves in every sweep, or 16 GB if two sources move it twice in each.
