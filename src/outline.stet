@@ -91,6 +91,7 @@ pub fn Outline.draw(self) -> Stroke {
 
   var stroke = Stroke { start: @start }
   for done, piece in @pieces {
+    // The pen is exactly where the last piece ended, so errors never add up.
     invariant stroke.ends_at(if done == 0 { @start } else { @pieces[done - 1].to() })
 
     piece.draw(edit stroke)
